@@ -1,0 +1,25 @@
+# Notes
+
+## Open questions
+- **May an order leave tests out?** SPEC.md only speaks of rearranging. But a suite that's kept
+  together runs wholly before the failing test or wholly after it, so no rearrangement tells apart
+  two spoilers in another suite that have no cleaner. So she may leave tests out, and move whole
+  suites.
+- **When are two orders "the same"?** Here, when they're the same up to the failing test (the
+  *target*), since what runs after it can't have changed its result.
+- **What does a run look like on disk?** SPEC.md names no test runner, so a run is a text file with
+  one test's name on each line. Reports such as JUnit XML have to be turned into that first.
+
+## Rules that must always hold
+1. An explanation is discarded only when one of my recorded runs contradicts it, and none that a run
+   contradicts is kept.
+2. An order that I export keeps each suite's tests together, runs the target, and runs no test
+   twice. Rearranging never loses a test.
+3. If the same order has both passed and failed, I'm told that order alone can't explain the
+   failure, and I'm never told so otherwise.
+4. The division that I'm shown is what I'll get: after a failure, just the explanations that
+   predicted one are left, and likewise after a pass.
+5. The result that I enter goes to the order that I exported, even if I've rearranged or quit since.
+6. None of my runs is ever overwritten or deleted.
+
+## Other rules
