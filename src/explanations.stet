@@ -1,0 +1,174 @@
+// Which explanations of a failure fit the recorded runs.
+//
+// The failing test is the *target*. The others are numbered from 0, and a run is given here as the
+// tests that ran before the target, in order.
+import bitset { BitSet }
+
+// What the target did in a run.
+pub type Outcome = passed | failed
+
+pub data Evidence { earlier: List<Size>, outcome: Outcome }
+
+// `spoiler` breaks some state that the target needs, and `cleaner`, if there is one, restores it.
+pub data Explanation { spoiler: Size, cleaner: Size? }
+
+// The meaning of an explanation: the target fails if the spoiler has run, and the cleaner hasn't
+// run since.
+pub spec fn leaves_spoiled(explanation: Explanation, earlier: [Size]) -> Bool {
+  any at in 0..earlier.size {
+    earlier[at] == explanation.spoiler
+      and every later in at + 1..earlier.size { explanation.cleaner != earlier[later] }
+  }
+}
+
+pub spec fn contradicts(run: Evidence, explanation: Explanation) -> Bool {
+  leaves_spoiled(explanation, run.earlier) != (run.outcome == :failed)
+}
+
+// One test spoils, and at most one other cleans.
+pub spec fn is_well_formed(explanation: Explanation, test_count: Int) -> Bool {
+  explanation.spoiler < test_count
+    and if explanation.cleaner is some(cleaner) {
+      cleaner < test_count and cleaner != explanation.spoiler
+    }
+}
+
+// The explanations that blame one spoiler. With n tests there are n² explanations in all, so each
+// takes just one bit.
+type Suspect { may_lack_cleaner: Bool = false, cleaners: BitSet = BitSet.new() }
+
+fn Suspect.untried(spoiler: Size, test_count: Size) -> Suspect {
+  claim result.is_untried(spoiler, test_count)
+
+  var cleaners = BitSet.new().complement(test_count)
+  cleaners.remove(spoiler)
+  Suspect { may_lack_cleaner: true, cleaners }
+}
+
+spec fn Suspect.is_untried(self, spoiler: Int, test_count: Int) -> Bool {
+  @may_lack_cleaner and every test: Size {
+    @cleaners.has(test) == (test < test_count and test != spoiler)
+  }
+}
+
+spec fn is_among(cleaner: Size?, tests: BitSet) -> Bool {
+  cleaner is some(test) and tests.has(test)
+}
+
+fn Suspect.has(self, cleaner: Size?) -> Bool {
+  if cleaner is some(test) { @cleaners.has(test) } else { @may_lack_cleaner }
+}
+
+// Keeps the explanations that predict `outcome`, where `since` is what ran between the spoiler's
+// last turn and the target.
+fn Suspect.narrow(edit self, since: BitSet, outcome: Outcome) {
+  claim every cleaner: Size? {
+    @has(cleaner) == ((old self).has(cleaner) and is_among(cleaner, since) == (outcome == :passed))
+  }
+
+  match outcome {
+    :failed => @cleaners.remove_all(since)
+    :passed => {
+      @cleaners.retain_all(since)
+      @may_lack_cleaner = false
+    }
+  }
+}
+
+// A set of explanations. `suspects` has an entry for each test.
+pub type Explanations { suspects: List<Suspect> }
+
+pub fn Explanations.has(self, explanation: Explanation) -> Bool {
+  explanation.spoiler < @suspects.size and @suspects[explanation.spoiler].has(explanation.cleaner)
+}
+
+// Returns every explanation, over this many tests, that none of the runs contradicts.
+pub fn Explanations.fitting(test_count: Size, runs: [Evidence]) -> Explanations {
+  require every run in runs {
+    every test in run.earlier { test < test_count }
+  }
+
+  claim every explanation: Explanation {
+    result.has(explanation)
+      == (is_well_formed(explanation, test_count)
+        and every run in runs { not contradicts(run, explanation) })
+  }
+
+  var kept = Explanations.all(test_count)
+  for run in runs { kept.narrow(run) }
+  kept
+}
+
+fn Explanations.all(test_count: Size) -> Explanations {
+  claim result.suspects.size == test_count
+  claim every spoiler, suspect in result.suspects { suspect.is_untried(spoiler, test_count) }
+
+  var suspects = List<Suspect>()
+  for next in 0..test_count {
+    invariant suspects.size == next
+    invariant every spoiler, suspect in suspects { suspect.is_untried(spoiler, test_count) }
+
+    suspects.push(Suspect.untried(next, test_count))
+  }
+
+  Explanations { suspects }
+}
+
+// Discards the explanations that the run contradicts.
+fn Explanations.narrow(edit self, run: Evidence) {
+  require every test in run.earlier { test < @suspects.size }
+  claim @suspects.size == old @suspects.size
+  claim every explanation: Explanation {
+    @has(explanation) == ((old self).has(explanation) and not contradicts(run, explanation))
+  }
+
+  // Going backward from the target, each test is first met at its last turn.
+  spec before = self
+  var since = BitSet.new()
+  for at, test in reverse run.earlier {
+    invariant @suspects.size == before.suspects.size
+    invariant every other: Size { since.has(other) == runs_from(run.earlier, at, other) }
+    invariant every explanation: Explanation {
+      @has(explanation)
+        == (before.has(explanation)
+          and not (since.has(explanation.spoiler) and contradicts(run, explanation)))
+    }
+
+    if not since.has(test) {
+      prove every explanation: Explanation {
+        if explanation.spoiler == test {
+          leaves_spoiled(explanation, run.earlier) == not is_among(explanation.cleaner, since)
+        }
+      }
+
+      @suspects[test].narrow(since, run.outcome)
+    }
+
+    since.add(test)
+  }
+
+  if run.outcome is :failed { @clear_all_but(since) }
+}
+
+// A test that didn't run can't have caused a failure.
+fn Explanations.clear_all_but(edit self, ran: BitSet) {
+  claim @suspects.size == old @suspects.size
+  claim every explanation: Explanation {
+    @has(explanation) == ((old self).has(explanation) and ran.has(explanation.spoiler))
+  }
+
+  for test in 0..@suspects.size {
+    invariant @suspects.size == old @suspects.size
+    invariant every explanation: Explanation {
+      @has(explanation)
+        == ((old self).has(explanation)
+          and (explanation.spoiler >= test or ran.has(explanation.spoiler)))
+    }
+
+    if not ran.has(test) { @suspects[test] = Suspect {} }
+  }
+}
+
+spec fn runs_from(earlier: [Size], start: Int, test: Size) -> Bool {
+  any at in 0..earlier.size { at >= start and earlier[at] == test }
+}
