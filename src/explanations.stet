@@ -25,6 +25,14 @@ pub spec fn contradicts(run: Evidence, explanation: Explanation) -> Bool {
   leaves_spoiled(explanation, run.earlier) != (run.outcome == :failed)
 }
 
+// What the target will do after these tests, if the explanation is right.
+pub fn Explanation.predict(self, earlier: [Size]) -> Outcome {
+  claim (result == :failed) == leaves_spoiled(self, earlier)
+
+  last = earlier.find_last_where(test => test == @spoiler or @cleaner == test) else return :passed
+  if @cleaner == earlier[last] and earlier[last] != @spoiler { :passed } else { :failed }
+}
+
 // One test spoils, and at most one other cleans.
 pub spec fn is_well_formed(explanation: Explanation, test_count: Int) -> Bool {
   explanation.spoiler < test_count
@@ -59,6 +67,11 @@ fn Suspect.has(self, cleaner: Size?) -> Bool {
   if cleaner is some(test) { @cleaners.has(test) } else { @may_lack_cleaner }
 }
 
+fn Suspect.cleaner_at(self, number: Size) -> Size? {
+  if @may_lack_cleaner and number == 0 { return none }
+  @cleaners.iter().get(number - Int(@may_lack_cleaner)) else panic("`blame` counts too many")
+}
+
 // Keeps the explanations that predict `outcome`, where `since` is what ran between the spoiler's
 // last turn and the target.
 fn Suspect.narrow(edit self, since: BitSet, outcome: Outcome) {
@@ -75,8 +88,9 @@ fn Suspect.narrow(edit self, since: BitSet, outcome: Outcome) {
   }
 }
 
-// A set of explanations. `suspects` has an entry for each test.
-pub type Explanations { suspects: List<Suspect> }
+// A set of explanations. Both lists have an entry for each test, and `blame` says how many of the
+// explanations have that test as their spoiler.
+pub type Explanations { suspects: List<Suspect>, pub readonly blame: List<Size> = [] }
 
 pub fn Explanations.has(self, explanation: Explanation) -> Bool {
   explanation.spoiler < @suspects.size and @suspects[explanation.spoiler].has(explanation.cleaner)
@@ -96,7 +110,51 @@ pub fn Explanations.fitting(test_count: Size, runs: [Evidence]) -> Explanations 
 
   var kept = Explanations.all(test_count)
   for run in runs { kept.narrow(run) }
+  kept.blame =
+    kept.suspects.map(suspect => suspect.cleaners.count() + Int(suspect.may_lack_cleaner))
   kept
+}
+
+pub fn Explanations.count(self) -> Size { @blame.sum() }
+
+// Explanations are numbered by spoiler and then by cleaner, starting with no cleaner. This is the
+// number of the first one that blames `spoiler`.
+pub fn Explanations.first_blaming(self, spoiler: Size) -> Size { @blame[..spoiler].sum() }
+
+pub fn Explanations.get(self, number: Size) -> Explanation? {
+  var left = number
+  for spoiler, blame in @blame {
+    if left < blame {
+      return Explanation { spoiler, cleaner: @suspects[spoiler].cleaner_at(left) }
+    }
+
+    left -= blame
+  }
+
+  none
+}
+
+// How many explanations say that the target will fail, and how many that it will pass.
+pub data Tally { failing: Size, passing: Size }
+
+// `by_spoiler` has an entry for each test.
+pub data Division { total: Tally, by_spoiler: List<Tally> }
+
+// Counts the predictions for a run in which `earlier` comes before the target.
+pub fn Explanations.divide(self, earlier: [Size]) -> Division {
+  var by_spoiler = @blame.map(blame => Tally { failing: 0, passing: blame })
+  var since = BitSet.new()
+  for test in reverse earlier {
+    if not since.has(test) {
+      passing = @suspects[test].cleaners.count_shared(since)
+      by_spoiler[test] = Tally { failing: @blame[test] - passing, passing }
+    }
+
+    since.add(test)
+  }
+
+  failing = by_spoiler.sum(tally => tally.failing)
+  Division { total: Tally { failing, passing: @count() - failing }, by_spoiler }
 }
 
 fn Explanations.all(test_count: Size) -> Explanations {

@@ -1,3 +1,4 @@
+import random
 import ./model { FewTests }
 
 fn failed(earlier: [Size]) -> Evidence { Evidence { earlier, outcome: :failed } }
@@ -30,15 +31,55 @@ test "nothing explains a failure with no test before it" {
   expect fitting(3, [failed([])]).is_empty()
 }
 
-test "it keeps just what the model keeps" (drawn: List<(List<FewTests>, Outcome)>) {
-  runs = drawn.map(((earlier, outcome)) => Evidence {
-    earlier: earlier.map(test => Size(test)),
-    outcome,
-  })
+type DrawnRuns = List<(List<FewTests>, Outcome)> where it.size <= 6
 
-  for used in 0..=min(runs.size, 6) {
-    expected = model.survivors(model.test_count, runs[..used])
-    expect fitting(model.test_count, runs[..used])
-      == expected.map(one => (one.spoiler, one.cleaner))
+fn widen(tests: [FewTests]) -> List<Size> { tests.map(test => Size(test)) }
+
+fn evidence(drawn: DrawnRuns) -> List<Evidence> {
+  drawn.map(((earlier, outcome)) => Evidence { earlier: widen(earlier), outcome })
+}
+
+fn expect_as_modeled(count: Size, runs: [Evidence], next: [Size]) {
+  kept = Explanations.fitting(count, runs)
+  expected = model.survivors(count, runs)
+  expect kept.count() == expected.size and kept.get(expected.size) is none
+  for number, explanation in expected {
+    expect kept.get(number) == explanation
+    expect explanation.predict(next) == model.play(explanation, next)
+  }
+
+  // The division is what each result would leave.
+  division = kept.divide(next)
+  after_failure = model.survivors(count, runs + [failed(next)])
+  after_pass = model.survivors(count, runs + [passed(next)])
+  expect division.total == Tally { failing: after_failure.size, passing: after_pass.size }
+  for test in 0..count {
+    expect kept.first_blaming(test) == expected.count(one => one.spoiler < test)
+    expect division.by_spoiler[test].failing == after_failure.count(one => one.spoiler == test)
+    expect division.by_spoiler[test].passing == after_pass.count(one => one.spoiler == test)
+  }
+}
+
+test "it keeps, lists and divides just what the model does" (
+  drawn: DrawnRuns,
+  next: List<FewTests>,
+) {
+  runs = evidence(drawn)
+  for used in 0..=runs.size {
+    expect_as_modeled(model.test_count, runs[..used], widen(next))
+  }
+}
+
+test "the true explanation survives, among more tests than one word has bits" {
+  count = 70
+  truth = Explanation { spoiler: each(0, 63, 64), cleaner: each(none, 1, 69) }
+  var rng = random.new(7), runs = List<Evidence>()
+  for _ in 0..5 {
+    var order = List.filled_by(count, test => Size(test))
+    rng.shuffle(edit order)
+    earlier = order[..rng.below(count)]
+    expect_as_modeled(count, runs, earlier)
+    runs.push(Evidence { earlier, outcome: model.play(truth, earlier) })
+    expect Explanations.fitting(count, runs).has(truth)
   }
 }
