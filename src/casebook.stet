@@ -1,0 +1,112 @@
+// Everything that's known about one failure: the tests, the runs, and the explanations that fit.
+import unicode
+import ./conflicts
+import ./explanations { Evidence, Explanations, Outcome }
+import ./names
+
+// Only a run that has an outcome counts for or against an explanation.
+pub table Status | label: Str  | outcome: Outcome? {
+  passed         | "passed"    | :passed
+  failed         | "failed"    | :failed
+  waiting        | "waiting"   | none
+  set_aside      | "set aside" | none
+}
+
+// A run as it's stored, with a test's name on each line of `text`.
+pub data RunFile { name: Text, status: Status, text: Text }
+
+pub data Run { name: Text, status: Status, tests: List<Size> }
+
+// A run has one result, so it has to run the target just once.
+pub data BadRun { name: Text, status: Status, target_turns: Size }
+
+// `tests` and `suites` are names, which the rest of the program refers to by position. The target
+// is the last test. `conflict` has the positions of two runs with one order and different results.
+pub type Casebook {
+  pub readonly tests: List<Text>,
+  pub readonly suites: List<Text>,
+  pub readonly suite_of: List<Size>,
+  pub readonly runs: List<Run>,
+  pub readonly explanations: Explanations,
+  pub readonly conflict: (Size, Size)?,
+}
+
+pub fn Casebook.new(target: Str, files: [RunFile]) -> Casebook {
+  tests = tests_named_in(files, target)
+  numbers = numbered(tests)
+  runs = files.map(file => read_run(file, numbers, tests.size - 1))
+
+  suites = Set.of(tests.map(test => Text(names.split(test).0))).keys()
+  suite_numbers = numbered(suites)
+  suite_of = tests.map(test => number_of(names.split(test).0, suite_numbers))
+
+  var evidence = List<Evidence>(), sources = List<Size>()
+  for at, run in runs {
+    outcome = run.status.outcome else continue
+    evidence.push(Evidence { earlier: before_target(run.tests, tests.size - 1), outcome })
+    sources.push(at)
+  }
+
+  explanations = Explanations.fitting(tests.size - 1, evidence)
+  conflict = conflicts.find(evidence).map(((first, second)) => (sources[first], sources[second]))
+  Casebook { tests, suites, suite_of, runs, explanations, conflict }
+}
+
+pub fn Casebook.target(self) -> Size { @tests.size - 1 }
+
+// Returns the text of a run file for these tests.
+pub fn Casebook.file_text(self, tests: [Size]) -> Text {
+  var text = ""
+  for test in tests { text.add("{@tests[test]}\n") }
+  text
+}
+
+pub fn before_target(tests: [Size], target: Size) -> [Size] {
+  tests[..tests.find(target) else panic("every run has the target")]
+}
+
+// Returns the names on the lines of a file.
+pub fn names_in(text: Str) -> List<Str> {
+  text.lines().map(line => without_padding(line)).filter(name => not name.is_empty())
+}
+
+// Some editors begin a file with a byte-order mark, which joining files moves to other lines.
+fn without_padding(line: Str) -> Str {
+  var name = unicode.trim(line)
+  while name.strip_prefix("\u{feff}") is some(rest) { name = unicode.trim(rest) }
+  name
+}
+
+// A run with no result adds its tests too, so that setting one aside never loses an explanation.
+fn tests_named_in(files: [RunFile], target: Str) -> List<Text> {
+  var others = Set<Text>()
+  for file in files {
+    for name in names_in(file.text) {
+      if name != target and not others.has(name) { others.add(name) }
+    }
+  }
+
+  var tests = others.keys().sorted()
+  tests.push(target)
+  tests
+}
+
+fn numbered(all: [Text]) -> Map<Text, Size> {
+  var numbers = Map<Text, Size>()
+  for number, name in all { numbers[name] = number }
+  numbers
+}
+
+fn number_of(name: Str, numbers: Map<Text, Size>) -> Size {
+  numbers.get(name) else panic("every name has been given a number")
+}
+
+fn read_run(file: RunFile, numbers: Map<Text, Size>, target: Size) -> Run {
+  tests = names_in(file.text).map(name => number_of(name, numbers))
+  target_turns = tests.count(test => test == target)
+  if target_turns != 1 {
+    fail BadRun { name: file.name, status: file.status, target_turns }
+  }
+
+  Run { name: file.name, status: file.status, tests }
+}

@@ -1,0 +1,51 @@
+// How tests and run files are named.
+
+// In order of preference, so that `tests/test_cart.py::test_add` isn't split at its dot.
+const suite_separators: List<Text> = ["::", " > ", "#", ".", "/"]
+
+// Returns a test's suite, and the rest of its name. The suite is empty if the name has none.
+pub fn split(name: Str) -> (Str, Str) {
+  for separator in suite_separators {
+    if find_last_outside_brackets(name, separator) is some(at) {
+      return (name[..at], name[at + separator.size..])
+    }
+  }
+
+  ("", name)
+}
+
+// Brackets hold a test's parameters, as in `Cart.add[1.5]`, and those may contain anything.
+fn find_last_outside_brackets(name: Str, separator: Str) -> Size? {
+  var depth = 0, found: Size? = none
+  for at, byte in name.bytes {
+    match byte {
+      '[' | '(' => depth += 1
+      ']' | ')' if depth > 0 => depth -= 1
+      _ if depth == 0 and name.bytes[at..].starts_with(separator) => found = at
+      else => {}
+    }
+  }
+
+  found
+}
+
+// A key that sorts run-2 before run-10. Each number in the name is preceded by its length.
+pub fn sort_key(name: Str) -> List<Int> {
+  var key = List<Int>()
+  for piece in name.bytes.chunks_by(byte => byte.is_digit()) {
+    if piece[0].is_digit() { key.extend([Int('0'), piece.size]) }
+    for byte in piece { key.push(Int(byte)) }
+  }
+
+  key
+}
+
+expect split("tests/test_cart.py::Totals::test_add") == ("tests/test_cart.py::Totals", "test_add")
+expect split("com.shop.CartTest#add") == ("com.shop.CartTest", "add")
+expect split("com.shop.CartTest.add[1.5]") == ("com.shop.CartTest", "add[1.5]")
+expect split("cart.py::test_host[::1]") == ("cart.py", "test_host[::1]")
+expect split("app/[id]/café.test.js > bug #12 in 1.5").0 == "app/[id]/café.test.js"
+expect split("TestCart/empty") == ("TestCart", "empty")
+expect split("smoke") == ("", "smoke")
+
+expect sort_key("run-2.txt") < sort_key("run-10.txt") < sort_key("run-11.txt") < sort_key("s")
