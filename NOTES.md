@@ -23,3 +23,9 @@
 6. None of my runs is ever overwritten or deleted.
 
 ## Other rules
+- If a run is moved to a subfolder where its name is taken, it gets a number in front, as in
+  `2-monday.txt`.
+- A power cut while a result is being entered can leave the run under both its old status and its
+  new one. Entering the result again settles it.
+- Blank lines, spaces around a name and hidden files are ignored.
+- Runs that are waiting or set aside still add their tests to the list.

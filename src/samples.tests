@@ -1,4 +1,5 @@
 // Small cases for tests.
+import system { FakeDisk }
 import ./casebook { Casebook, RunFile, Status }
 
 pub const target = "pay::total"
@@ -14,4 +15,12 @@ pub fn book_of(runs: [(Status, Str)]) -> Casebook {
   }
 
   Casebook.new(target, files)
+}
+
+// A disk with a case in the folder `case`. Each run is its path in there, and its tests.
+pub fn disk_with(runs: [(Str, Str)]) -> FakeDisk {
+  var disk = FakeDisk.new()
+  disk.files["case/target.txt"] = copy "{target}\n".bytes
+  for (path, tests) in runs { disk.files["case/{path}"] = copy run_text(tests).bytes }
+  disk
 }

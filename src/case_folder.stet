@@ -1,0 +1,108 @@
+// A case on disk. target.txt names the test that fails, and each run is a file in the subfolder
+// for its status. So exporting is one new file, entering a result is one rename, and no run's file
+// is ever rewritten.
+import io
+import ./casebook { BadRun, Casebook, RunFile, Status }
+import ./names
+
+// What went wrong, in words for the user.
+pub data Problem { message: Text }
+
+table subfolder(status: Status) -> Str {
+  :passed    => "passed"
+  :failed    => "failed"
+  :waiting   => "waiting"
+  :set_aside => "set-aside"
+}
+
+pub fn path_of(folder: Path, status: Status, name: Str) -> Path {
+  "{folder}/{subfolder(status)}/{name}"
+}
+
+pub fn load(folder: Path) -> Casebook {
+  target = read_target(folder)
+  files = read_runs(folder) catch e { fail Problem { message: e.unquoted() } }
+  if files.is_empty() {
+    fail Problem {
+      message: "there are no runs in {folder.display()}/failed or {folder.display()}/passed",
+    }
+  }
+
+  Casebook.new(target, files) catch BadRun(bad) {
+    path = path_of(folder, bad.status, bad.name).display()
+    fault = if bad.target_turns == 0 {
+      "doesn't run {target}"
+    } else {
+      "runs {target} more than once"
+    }
+
+    fail Problem { message: "{path} {fault}" }
+  }
+}
+
+fn read_target(folder: Path) -> Text {
+  path: Path = "{folder}/target.txt"
+  advice = "It should have one line, with the name of the test that fails."
+  text = io.read_text(path) catch e { fail Problem { message: "{e.unquoted()}. {advice}" } }
+  [target] = casebook.names_in(text) else fail Problem { message: "{path.display()}: {advice}" }
+  target
+}
+
+fn read_runs(folder: Path) -> List<RunFile> {
+  var files = List<RunFile>()
+  for status in Status.all {
+    for name in run_names(folder, status) {
+      files.push(RunFile { name, status, text: io.read_text(path_of(folder, status, name)) })
+    }
+  }
+
+  files.sort_by(file => names.sort_key(file.name))
+  files
+}
+
+// Hidden files are left by editors, file managers and unfinished saves.
+fn run_names(folder: Path, status: Status) -> List<Text> {
+  listed = io.list_names("{folder}/{subfolder(status)}") catch io.Error { reason: :missing, .. } {
+    []
+  }
+
+  listed.filter(name => not name.starts_with("."))
+}
+
+// Saves an order as a waiting run, and returns its name, which no other run has.
+pub fn export(folder: Path, text: Str) -> Text {
+  io.make_folders("{folder}/{subfolder(:waiting)}")
+  taken = Status.all.flat_map(status => run_names(folder, status))
+  var number = taken.size
+  loop {
+    number += 1
+    name = "order-{number}.txt"
+    if taken.has(name) { continue }
+
+    // Another copy of the program may have taken the name just now.
+    io.save_new(path_of(folder, :waiting, name), text) catch io.Error { reason: :exists, .. } {
+      continue
+    }
+
+    return name
+  }
+}
+
+// Moves a run to another subfolder, and returns its name there. That gets a number in front if the
+// name is taken, by another run or by the copy that a power cut during this move can leave.
+pub fn set_status(folder: Path, name: Str, from: Status, to: Status) -> Text {
+  io.make_folders("{folder}/{subfolder(to)}")
+  var number = 0
+  loop {
+    number += 1
+    new_name = if number == 1 { "{name}" } else { "{number}-{name}" }
+    io.rename_new(
+      path_of(folder, from, name),
+      path_of(folder, to, new_name),
+    ) catch io.Error { reason: :exists, .. } {
+      continue
+    }
+
+    return new_name
+  }
+}

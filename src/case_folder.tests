@@ -1,0 +1,91 @@
+import tasks
+import ./samples { disk_with }
+
+with Fs, Disk, FileInfo, FileControl = disk_with([
+  ("failed/run-10", "a b pay::total"),
+  ("passed/run-9", "b pay::total a"),
+  ("passed/.DS_Store", "junk"),
+])
+
+fn runs() -> List<(Text, Status)> { load("case").runs.map(run => (run.name, run.status)) }
+
+fn problem() -> Text {
+  _ = load("case") catch e { return e.message }
+  "none"
+}
+
+test "runs are loaded in the order of their names, without hidden files" {
+  expect runs() == [("run-9", :passed), ("run-10", :failed)]
+}
+
+test "a problem names its file" {
+  io.save("case/failed/short", "a\n")
+  expect problem() == "case/failed/short doesn't run pay::total"
+  io.save("case/failed/short", "pay::total\npay::total\n")
+  expect problem() == "case/failed/short runs pay::total more than once"
+  io.save("case/failed/short", [0xff])
+  expect problem().starts_with("case/failed/short: ")
+  io.save("case/target.txt", each("", "a\nb\n"))
+  expect problem().starts_with("case/target.txt: It should have one line")
+}
+
+test "a subfolder that can't be read isn't taken to be empty" {
+  Fs.denied = ["case/passed"]
+  expect problem().starts_with("case/passed")
+}
+
+test "a case needs a run" {
+  io.remove_tree("case/passed")
+  io.remove_tree("case/failed")
+  expect problem() == "there are no runs in case/failed or case/passed"
+}
+
+test "an exported order waits under a name of its own, until it gets a result" {
+  io.save("case/passed/order-4.txt", "pay::total\n")
+  expect export("case", "a\npay::total\n") == "order-5.txt"
+  expect runs().has(("order-5.txt", :waiting))
+  expect set_status("case", "order-5.txt", :waiting, :failed) == "order-5.txt"
+  expect io.read_text("case/failed/order-5.txt") == "a\npay::total\n" and runs().size == 4
+}
+
+test "a run doesn't replace another that has its name" {
+  io.save("case/failed/run-9", "a\npay::total\n")
+  expect set_status("case", "run-9", :passed, :failed) == "2-run-9"
+  expect io.read_text("case/failed/2-run-9") == "b\npay::total\na\n"
+  expect io.read_text("case/failed/run-9") == "a\npay::total\n" and runs().size == 3
+}
+
+test "exports at the same time are all kept" {
+  texts: List<Text> = ["a\npay::total\n", "b\npay::total\n", "pay::total\n"]
+  saved = tasks.map(texts, text => export("case", text))
+  expect saved.map(name => io.read_text("case/waiting/{name}")) == texts
+}
+
+test "after a power cut, an order is whole or absent, and no run is lost" {
+  Disk.power_loss_after = each(0..16)
+  text = "a\npay::total\n"
+  var is_exported = false, is_recorded = false
+  {
+    name = export("case", text)
+    is_exported = true
+    _ = set_status("case", name, :waiting, :failed)
+    is_recorded = true
+  } catch _ {}
+
+  Disk.restart(each(0..10))
+  book = load("case")
+  added = book.runs.filter(run => run.name == "order-3.txt")
+  expect book.runs.size == 2 + added.size and added.all(run => book.file_text(run.tests) == text)
+  statuses = added.map(run => run.status)
+  if is_recorded {
+    expect statuses == [:failed]
+  } else if is_exported {
+    // A rename between folders that's cut short can leave the file in both.
+    expect statuses is [:waiting] | [:failed] | [:failed, :waiting]
+  }
+
+  if statuses.has(:waiting) {
+    _ = set_status("case", "order-3.txt", :waiting, :failed)
+    expect runs().count(((_, status)) => status == :failed) == 1 + added.size
+  }
+}
