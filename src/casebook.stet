@@ -54,6 +54,10 @@ pub fn Casebook.new(target: Str, files: [RunFile]) -> Casebook {
 
 pub fn Casebook.target(self) -> Size { @tests.size - 1 }
 
+pub fn Casebook.is_suspect(self, test: Size) -> Bool {
+  test != @target() and @explanations.blame[test] > 0
+}
+
 // Returns the text of a run file for these tests.
 pub fn Casebook.file_text(self, tests: [Size]) -> Text {
   var text = ""

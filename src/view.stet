@@ -3,8 +3,10 @@ import extra/term_ui as ui
 import extra/tui { Frame, Style }
 import ./app { App }
 import ./design { Row }
-import ./explanations { Tally }
+import ./explanations { Explanation, Tally }
 import ./names
+
+const max_char_bytes = 4
 
 const failure_style = Style { color: :red }
 const pass_style = Style { color: :green }
@@ -15,11 +17,18 @@ const order_columns = [
   ui.TableColumn { title: "Pass", width: :fit, align: :right },
 ]
 
+const explanation_columns = [
+  ui.TableColumn { title: "Spoiler" },
+  ui.TableColumn { title: "Cleaner" },
+  ui.TableColumn { title: "Predicts", width: :fixed(8) },
+]
+
 // This runs again after every key, so the state may change only inside a handler.
 pub fn show(edit app: App) {
   summary(app)
   order_panel(edit app)
   division(app.design.total)
+  explanations_panel(edit app)
   if ui.is_pressed(:char('q'), help: "quit") { ui.quit() }
   ui.key_help()
 }
@@ -37,7 +46,7 @@ fn summary(app: App) {
 
 fn order_panel(edit app: App) {
   ui.panel("Next order: {app.design.tests.size.with_noun("test", "tests")}", () => {
-    app.cursor = ui.table_list(
+    cursor = ui.table_list(
       "order",
       order_columns,
       app.design.rows.size,
@@ -51,7 +60,12 @@ fn order_panel(edit app: App) {
         }
       },
     )
+    if cursor != app.cursor { app.select_row(cursor) }
 
+    if ui.is_pressed(:left) { app.go_to_previous_suite() }
+    if ui.is_pressed(:right) { app.go_to_next_suite() }
+    if ui.is_pressed(:char('n')) { app.go_to_next_suspect() }
+    if ui.is_pressed(:char('t')) { app.go_to(:test(app.book.target())) }
     if ui.is_pressed(:char('['), help: "move up") or ui.is_pressed(:up, mods: :shift) {
       app.move(:up)
     }
@@ -109,4 +123,55 @@ fn failing_width(total: Tally, columns: Size) -> Size {
   if total.passing == 0 { return columns }
   if total.failing == 0 or columns < 2 { return 0 }
   (total.failing * columns / (total.failing + total.passing)).clamp(1, columns - 1)
+}
+
+fn explanations_panel(edit app: App) {
+  count = app.book.explanations.count()
+  if count == 0 { return }
+
+  ui.panel(
+    "{count.with_commas()} {if count == 1 { "explanation" } else { "explanations" }}",
+    height: :percent(30),
+    () => {
+      app.explanation_cursor = ui.table_list(
+        "explanations",
+        explanation_columns,
+        count,
+        app.explanation_cursor,
+        (number, column) => { explanation_cell(app, app.explanation_at(number), column) },
+      )
+
+      if ui.is_pressed(:enter, help: "find the spoiler") {
+        app.go_to_spoiler()
+        ui.focus("order")
+      }
+    },
+  )
+}
+
+fn explanation_cell(app: App, explanation: Explanation, column: Size) {
+  match (column, explanation.cleaner) {
+    (0, _) => name_cell(app.book.tests[explanation.spoiler])
+    (1, some(cleaner)) => name_cell(app.book.tests[cleaner])
+    (1, none) => ui.label("(none)", style: Style { dim: true })
+    else => match explanation.predict(app.design.earlier) {
+      :failed => ui.label("fail", style: failure_style)
+      :passed => ui.label("pass", style: pass_style)
+    }
+  }
+}
+
+// Long names mostly differ at their ends, so it's the start that's cut off.
+fn name_cell(name: Str) {
+  ui.with_size(height: :fixed(1), (columns, _) => ui.label(end_of(name, columns)))
+}
+
+fn end_of(name: Str, columns: Size) -> Text {
+  if tui.display_width(name) <= columns { return name }
+  var end = name.last_bytes(columns * max_char_bytes)
+  while not end.is_empty() and tui.display_width(end) >= columns {
+    end = end.last_bytes(end.size - 1)
+  }
+
+  "…{end}"
 }

@@ -3,6 +3,9 @@ import ./case_folder
 import ./samples { disk_with }
 
 const down = "\x1b[B"
+const right = "\x1b[C"
+const left = "\x1b[D"
+const back_tab = "\x1b[Z"
 const shift_down = "\x1b[1;2B"
 
 // The list has these rows: cart, add, drop, user, new, pay, tax, total. Of the 16 explanations, the
@@ -67,6 +70,33 @@ test "Space leaves a test out" {
   expect text.contains("× drop 3") and text.contains("3 left if it fails")
 }
 
+test "each explanation is listed with what it predicts for the order" {
+  var screen = open((80, 40))
+  text = screen.press(down + "]")
+  expect text.contains("6 explanations")
+  expect text.contains("cart::add pay::tax fail") and text.contains("cart::drop (none) fail")
+  expect text.contains("cart::drop cart::add pass")
+}
+
+test "keys jump to suspects, suites and the target" {
+  var screen = open()
+  for (keys, row) in [("nnn", "• new 2"), ("n", "• add 1"), (right, "user 2"), ("t", "▶ total")] {
+    screen.press(keys)
+    expect screen.highlighted() == row
+  }
+
+  screen.press(right + left + left)
+  expect screen.highlighted() == "user 2"
+}
+
+test "a suspect leads to its explanations, and an explanation to its spoiler" {
+  var screen = open()
+  screen.press("nn" + back_tab)
+  expect screen.highlighted() == "cart::drop (none) fail"
+  screen.press(down + down + down + "\r")
+  expect screen.highlighted() == "• new 2"
+}
+
 test "a conflict is announced" {
   Fs.files["case/passed/again"] = Fs.files["case/failed/monday"]
   var screen = open()
@@ -82,3 +112,5 @@ test "a screen of any size can be drawn" (columns: u8, rows: u8) {
 expect failing_width(Tally { failing: 1, passing: 999 }, 10) == 1
 expect failing_width(Tally { failing: 5, passing: 5 }, 10) == 5
 expect failing_width(Tally { failing: 999, passing: 1 }, 10) == 9
+
+expect end_of("cart::add", 9) == "cart::add" and end_of("cart::añadir", 6) == "…ñadir"
