@@ -1,22 +1,36 @@
 // The state of the interface, and what the researcher can do to it.
+import ./case_folder
 import ./casebook { Casebook }
 import ./design { Design }
 import ./explanations { Explanation }
 import ./order { Item, Move, Order }
 import ./verdict { Verdict }
 
-// The state is copied for each key, so its large parts are frozen. `cursor` is a row of `design`.
+// A message that stays until the next key.
+pub data Notice { text: Text, is_error: Bool = false }
+
+// The state is copied for each key, so its large parts are frozen.
 pub type App {
+  pub readonly folder: Path,
   pub readonly book: Frozen<Casebook>,
   pub readonly verdict: Verdict,
+  // Why `book` may no longer be what's in the folder.
+  pub readonly load_problem: Text? = none,
   pub readonly design: Frozen<Design>,
+  // The order before the last change.
+  previous: Frozen<Order>? = none,
+  // A row of `design`.
   pub readonly cursor: Size = 0,
   pub explanation_cursor: Size = 0,
+  pub run_cursor: Size,
+  pub notice: Notice? = none,
 }
 
-pub fn App.new(take book: Casebook) -> App {
-  design = Design.new(book, order_like(book, book.runs[starting_run(book)].tests))
-  App { verdict: verdict.of(book), design: Frozen.of(design), book: Frozen.of(book) }
+pub fn App.open(folder: Path) -> App {
+  book = case_folder.load(folder)
+  run_cursor = starting_run(book)
+  design = Frozen.of(Design.new(book, order_like(book, book.runs[run_cursor].tests)))
+  App { folder, verdict: verdict.of(book), book: Frozen.of(book), design, run_cursor }
 }
 
 // She most likely wants to carry on from her last export, or else to vary a failure.
@@ -80,9 +94,55 @@ pub fn App.toggle(edit self) {
   @set_order(arranged)
 }
 
+// Starts again from the order of the selected run.
+pub fn App.copy_run(edit self) {
+  run = @book.runs[@run_cursor]
+  @set_order(order_like(@book.value, run.tests))
+  change = if @design.tests == run.tests { "" } else { ", with each suite's tests gathered" }
+  @notice = Notice { text: "This is the order of {run.name}{change}. Press u to undo." }
+}
+
+pub fn App.undo(edit self) {
+  if @previous is some(arranged) { @set_order(copy arranged.value) }
+}
+
 // The cursor stays on its test or suite.
 fn App.set_order(edit self, take arranged: Order) {
+  if arranged.items() == @design.order.items() and arranged.tests() == @design.tests { return }
+
   item = @selected()
+  @previous = Frozen.of(copy @design.order)
   @design = Frozen.of(Design.new(@book.value, arranged))
   @cursor = @design.row_of(item)
+}
+
+// Reads the folder again, and keeps the order that's being designed.
+pub fn App.reload(edit self) {
+  book = case_folder.load(@folder) catch problem {
+    @load_problem = problem.message
+    return
+  }
+
+  if book.tests == @book.tests {
+    @design = Frozen.of(Design.new(book, copy @design.order))
+  } else {
+    @design = Frozen.of(Design.new(book, order_like(book, @renumbered_tests(book))))
+    (@cursor, @previous) = (0, none)
+  }
+
+  selected = @book.runs[@run_cursor]
+  @run_cursor = book.find_run(selected.name, selected.status) else starting_run(book)
+  @explanation_cursor = 0
+  @load_problem = none
+  @verdict = verdict.of(book)
+  @book = Frozen.of(book)
+}
+
+// Returns the designed order in another casebook's numbers, without the tests that it lacks.
+fn App.renumbered_tests(self, book: Casebook) -> List<Size> {
+  numbers = casebook.numbered(book.tests)
+  var tests =
+    @design.tests.filter_map(test => numbers.get(@book.tests[test]).map(number => Size(number)))
+  tests.push_unique(book.target())
+  tests
 }

@@ -58,6 +58,10 @@ pub fn Casebook.is_suspect(self, test: Size) -> Bool {
   test != @target() and @explanations.blame[test] > 0
 }
 
+pub fn Casebook.find_run(self, name: Str, status: Status) -> Size? {
+  @runs.find_where(run => run.name == name and run.status == status)
+}
+
 // Returns the text of a run file for these tests.
 pub fn Casebook.file_text(self, tests: [Size]) -> Text {
   var text = ""
@@ -95,7 +99,7 @@ fn tests_named_in(files: [RunFile], target: Str) -> List<Text> {
   tests
 }
 
-fn numbered(all: [Text]) -> Map<Text, Size> {
+pub fn numbered(all: [Text]) -> Map<Text, Size> {
   var numbers = Map<Text, Size>()
   for number, name in all { numbers[name] = number }
   numbers

@@ -8,7 +8,6 @@ import system
 import terminal
 import extra/term_ui as ui
 import ./app { App }
-import ./case_folder
 import ./view
 
 // Narrows down which earlier test spoils a later one.
@@ -37,12 +36,10 @@ fn run_on_screen(edit app: App) -> ui.Ending {
 
 fn main() -> u8 {
   options = cli.read<Options>("detective") catch e { return cli.report(e) }
-  folder = options.folder.path()
-  book = case_folder.load(folder) catch problem {
+  var app = App.open(options.folder.path()) catch problem {
     return io.report(1, "detective: {system.unquoted_line(problem.message)}")
   }
 
-  var app = App.new(book)
   ending = run_on_screen(edit app) catch e {
     return io.report(1, "detective: can't use the terminal: {e}")
   }

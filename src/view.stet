@@ -2,6 +2,7 @@
 import extra/term_ui as ui
 import extra/tui { Frame, Style }
 import ./app { App }
+import ./casebook { Status }
 import ./design { Row }
 import ./explanations { Explanation, Tally }
 import ./names
@@ -10,6 +11,7 @@ const max_char_bytes = 4
 
 const failure_style = Style { color: :red }
 const pass_style = Style { color: :green }
+const error_style = Style { color: :red, bold: true }
 
 const order_columns = [
   ui.TableColumn { title: "Suite and test" },
@@ -25,10 +27,22 @@ const explanation_columns = [
 
 // This runs again after every key, so the state may change only inside a handler.
 pub fn show(edit app: App) {
+  ui.intercept_keys(_ => {
+    app.notice = none
+    false
+  })
+
   summary(app)
-  order_panel(edit app)
+  ui.row(() => {
+    order_panel(edit app)
+    runs_panel(edit app)
+  })
+
   division(app.design.total)
   explanations_panel(edit app)
+  messages(app)
+  if ui.is_pressed(:char('u')) { app.undo() }
+  if ui.is_pressed(:char('l')) { app.reload() }
   if ui.is_pressed(:char('q'), help: "quit") { ui.quit() }
   ui.key_help()
 }
@@ -42,6 +56,16 @@ fn summary(app: App) {
   }
 
   ui.text(app.verdict.describe(app.book.value), style: style)
+}
+
+fn messages(app: App) {
+  if app.notice is some(notice) {
+    ui.text(notice.text, style: if notice.is_error { error_style } else { Style { color: :cyan } })
+  }
+
+  if app.load_problem is some(problem) {
+    ui.text("The screen is out of date: {problem}. Fix that, and press l.", style: error_style)
+  }
 }
 
 fn order_panel(edit app: App) {
@@ -101,6 +125,32 @@ fn item_name(app: App, row: Row) {
 
 fn count_cell(count: Size, style: Style) {
   ui.label(if count == 0 { "" } else { count.with_commas() }, style: style, align: :right)
+}
+
+fn runs_panel(edit app: App) {
+  ui.panel(app.book.runs.size.with_noun("run", "runs"), width: :percent(35), () => {
+    app.run_cursor = ui.list("runs", app.book.runs.size, app.run_cursor, at => {
+      run = app.book.runs[at]
+      is_in_conflict = app.book.conflict is some((first, second)) and (at == first or at == second)
+      ui.row(gap: 1, () => {
+        mark = if is_in_conflict { " !" } else { "" }
+        ui.label("{run.status.label}{mark}", style: status_style(run.status), width: :fixed(9))
+        name_cell(run.name)
+      })
+    })
+
+    if ui.is_pressed(:enter, help: "copy its order") {
+      app.copy_run()
+      ui.focus("order")
+    }
+  })
+}
+
+table status_style(status: Status) -> Style {
+  :passed    => pass_style
+  :failed    => failure_style
+  :waiting   => Style { color: :yellow }
+  :set_aside => Style { dim: true }
 }
 
 fn division(total: Tally) {

@@ -1,5 +1,5 @@
 // A Session runs the view with no terminal.
-import ./case_folder
+import io
 import ./samples { disk_with }
 
 const down = "\x1b[B"
@@ -18,7 +18,7 @@ with Fs, Disk, FileInfo, FileControl = disk_with([
 type Screen { app: App, session: ui.Session }
 
 fn open(size: (Int, Int) = (80, 24)) -> Screen {
-  Screen { app: App.new(case_folder.load("case")), session: ui.Session.new(size) }
+  Screen { app: App.open("case"), session: ui.Session.new(size) }
 }
 
 fn Screen.render(edit self) -> Frame {
@@ -102,6 +102,53 @@ test "a conflict is announced" {
   var screen = open()
   expect screen.press("")
     .contains("Order alone can't explain the failure: again passed and monday failed")
+}
+
+test "a run's order can be copied, and that can be undone" {
+  var screen = open()
+  expect screen.press("\t" + down + "\r").contains("This is the order of tuesday.")
+  expect screen.order() == "new add tax total"
+  expect not screen.press("u").contains("This is") and screen.order() == "add drop new total tax"
+}
+
+test "a move that changes nothing doesn't use up the undo" {
+  var screen = open()
+  screen.press("}}u")
+  expect screen.order() == "add drop new total tax"
+}
+
+test "a shuffled run is gathered when it's copied" {
+  io.save("case/failed/wednesday", "cart::drop\npay::total\ncart::add\n")
+  var screen = open()
+  expect screen.press("\t\r").contains("wednesday, with each suite's tests gathered")
+  expect screen.order() == "drop add total"
+}
+
+test "reloading takes in new runs and tests, and keeps the order" {
+  var screen = open()
+  screen.press(down + "]")
+  io.save("case/failed/wednesday", "auth::login\ncart::drop\npay::total\n")
+  text = screen.press("l")
+  expect text.contains("failed wednesday") and text.contains("× login")
+  expect text.contains("Every explanation blames cart::drop.")
+  expect screen.order() == "drop add new total tax"
+}
+
+test "reloading copes with a run that's gone, and with another target" {
+  var screen = open()
+  screen.press("t")
+  io.remove("case/failed/monday")
+  io.save("case/target.txt", "pay::tax")
+  expect screen.press("lu").starts_with("Why does pay::tax fail?")
+  expect screen.order() == "add new total tax"
+}
+
+test "if the folder can't be reloaded, the screen says so until it can" {
+  var screen = open()
+  io.save("case/passed/short", "cart::add\n")
+  expect screen.press("ln").contains("out of date: case/passed/short doesn't run pay::total.")
+  io.remove("case/passed/short")
+  expect not screen.press("l").contains("out of date")
 }
 
 test "a screen of any size can be drawn" (columns: u8, rows: u8) {
