@@ -1,6 +1,6 @@
 // The state of the interface, and what the researcher can do to it.
 import ./case_folder
-import ./casebook { Casebook }
+import ./casebook { Casebook, Status }
 import ./design { Design }
 import ./explanations { Explanation }
 import ./order { Item, Move, Order }
@@ -23,6 +23,8 @@ pub type App {
   pub readonly cursor: Size = 0,
   pub explanation_cursor: Size = 0,
   pub run_cursor: Size,
+  // The run whose result is being asked for.
+  pub readonly asked_run: Size? = none,
   pub notice: Notice? = none,
 }
 
@@ -96,10 +98,10 @@ pub fn App.toggle(edit self) {
 
 // Starts again from the order of the selected run.
 pub fn App.copy_run(edit self) {
-  run = @book.runs[@run_cursor]
+  run = copy @book.runs[@run_cursor]
   @set_order(order_like(@book.value, run.tests))
   change = if @design.tests == run.tests { "" } else { ", with each suite's tests gathered" }
-  @notice = Notice { text: "This is the order of {run.name}{change}. Press u to undo." }
+  @notice = Notice { text: "This is the order of {run.name}{change}." }
 }
 
 pub fn App.undo(edit self) {
@@ -114,6 +116,64 @@ fn App.set_order(edit self, take arranged: Order) {
   @previous = Frozen.of(copy @design.order)
   @design = Frozen.of(Design.new(@book.value, arranged))
   @cursor = @design.row_of(item)
+}
+
+pub fn App.export(edit self) {
+  name = case_folder.export(@folder, @book.file_text(@design.tests)) catch e {
+    return @report_failure("Can't export the order: {e.unquoted()}")
+  }
+
+  @show_run(name, :waiting)
+  path = case_folder.path_of(@folder, :waiting, name).display()
+  @notice = Notice { text: "Exported {path}. Run it, and press r to enter its result." }
+}
+
+// Asks about the selected run if it's waiting, or else about the last run that is. Only with
+// `may_correct` does it ask about a run that already has a result.
+pub fn App.ask_for_result(edit self, may_correct: Bool) {
+  // A list that's out of date may lack the order that she has just exported.
+  if @load_problem is not none { return }
+
+  @asked_run = if may_correct or @book.runs[@run_cursor].status is :waiting {
+    @run_cursor
+  } else {
+    @book.runs.find_last_where(run => run.status is :waiting)
+  }
+
+  if @asked_run is none {
+    @notice = Notice {
+      text: "No order is waiting. Press e to export one, or Tab to the runs to correct a result.",
+    }
+  }
+}
+
+pub fn App.cancel_question(edit self) { @asked_run = none }
+
+pub fn App.answer(edit self, status: Status) {
+  run = copy @book.runs[@asked_run.take() else panic("there's no question to answer")]
+  if run.status == status { return }
+
+  name = case_folder.set_status(@folder, run.name, run.status, status) catch e {
+    return @report_failure("Can't save the result: {e.unquoted()}")
+  }
+
+  count_before = @book.explanations.count()
+  @show_run(name, status)
+  change = "Explanations: {count_before.with_commas()} before, {@book.explanations.count().with_commas()} now."
+  @notice = Notice {
+    text: "Filed {name} as {status.label}. {if @load_problem is none { change } else { "" }}",
+  }
+}
+
+// A change that failed may have been made anyway, or failed because the folder has changed.
+fn App.report_failure(edit self, text: Str) {
+  @reload()
+  @notice = Notice { text, is_error: true }
+}
+
+fn App.show_run(edit self, name: Str, status: Status) {
+  @reload()
+  if @book.find_run(name, status) is some(at) { @run_cursor = at }
 }
 
 // Reads the folder again, and keeps the order that's being designed.

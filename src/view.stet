@@ -2,6 +2,7 @@
 import extra/term_ui as ui
 import extra/tui { Frame, Style }
 import ./app { App }
+import ./case_folder
 import ./casebook { Status }
 import ./design { Row }
 import ./explanations { Explanation, Tally }
@@ -11,6 +12,7 @@ const max_char_bytes = 4
 
 const failure_style = Style { color: :red }
 const pass_style = Style { color: :green }
+const warning_style = Style { color: :yellow }
 const error_style = Style { color: :red, bold: true }
 
 const order_columns = [
@@ -41,10 +43,16 @@ pub fn show(edit app: App) {
   division(app.design.total)
   explanations_panel(edit app)
   messages(app)
+  if ui.is_pressed(:char('e'), help: "export") { app.export() }
+  if ui.is_pressed(:char('r'), help: "result") {
+    app.ask_for_result(may_correct: ui.has_focus("runs"))
+  }
+
   if ui.is_pressed(:char('u')) { app.undo() }
   if ui.is_pressed(:char('l')) { app.reload() }
   if ui.is_pressed(:char('q'), help: "quit") { ui.quit() }
   ui.key_help()
+  if app.asked_run is some(at) { result_dialog(edit app, at) }
 }
 
 fn summary(app: App) {
@@ -224,4 +232,31 @@ fn end_of(name: Str, columns: Size) -> Text {
   }
 
   "…{end}"
+}
+
+fn result_dialog(edit app: App, at: Size) {
+  ui.dialog("result", "Result", width: :fixed(64), gap: 1, () => {
+    run = app.book.runs[at]
+    path = case_folder.path_of(app.folder, run.status, run.name).display()
+    ui.text("What did {app.book.tests[app.book.target()]} do in {path}?")
+    if run.tests != app.design.tests {
+      ui.text(
+        "That isn't the order on the screen. The result goes to the order in the file.",
+        style: warning_style,
+      )
+    }
+
+    if app.book.runs.count(other => other.status is :waiting) > 1 {
+      ui.text(
+        "Several orders are waiting. For another, cancel and select it in the list of runs.",
+        style: warning_style,
+      )
+    }
+
+    if ui.is_pressed(:char('p'), help: "passed") { app.answer(:passed) }
+    if ui.is_pressed(:char('f'), help: "failed") { app.answer(:failed) }
+    if ui.is_pressed(:char('x'), help: "set it aside") { app.answer(:set_aside) }
+    if ui.is_pressed(:escape, help: "cancel") { app.cancel_question() }
+    ui.key_help()
+  })
 }

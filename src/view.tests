@@ -6,6 +6,7 @@ const down = "\x1b[B"
 const right = "\x1b[C"
 const left = "\x1b[D"
 const back_tab = "\x1b[Z"
+const escape = "\x1b"
 const shift_down = "\x1b[1;2B"
 
 // The list has these rows: cart, add, drop, user, new, pay, tax, total. Of the 16 explanations, the
@@ -27,7 +28,7 @@ fn Screen.render(edit self) -> Frame {
 
 // Returns what's on the screen afterward, with one space between words.
 fn Screen.press(edit self, keys: Str) -> ignorable Text {
-  @session.send_keys(keys)
+  @session.send_keys(keys, uses_alt: false)
   squeezed(@render().text())
 }
 
@@ -149,6 +150,83 @@ test "if the folder can't be reloaded, the screen says so until it can" {
   expect screen.press("ln").contains("out of date: case/passed/short doesn't run pay::total.")
   io.remove("case/passed/short")
   expect not screen.press("l").contains("out of date")
+}
+
+const swapped = "cart::drop\ncart::add\nuser::new\npay::total\npay::tax\n"
+
+test "an order is exported, and its result leaves what the division said" {
+  (key, folder, kept) = each(("f", "failed", 5), ("p", "passed", 1))
+  var screen = open()
+  text = screen.press(down + "]e")
+  expect text.contains("Exported case/waiting/order-3.txt.") and text.contains("6 explanations")
+  expect io.read_text("case/waiting/order-3.txt") == swapped
+  expect screen.press("r").contains("What did pay::total do in case/waiting/order-3.txt?")
+  expect screen.press(key).contains("Explanations: 6 before, {kept} now.")
+  expect io.read_text("case/{folder}/order-3.txt") == swapped
+}
+
+test "the result goes to the exported order, after more moves or a restart" {
+  var screen = open()
+  screen.press(down + "]e")
+  if each(false, true) {
+    screen = open()
+    expect screen.order() == "drop add new total tax"
+  }
+
+  expect screen.press("t]r").contains("That isn't the order on the screen.")
+  expect screen.press("p").contains("cart::drop spoils, and cart::add cleans up.")
+  expect io.read_text("case/passed/order-3.txt") == swapped
+}
+
+test "with several orders waiting, she's warned, and can pick one" {
+  var screen = open()
+  text = screen.press("e]er")
+  expect text.contains("order-4.txt?") and text.contains("Several orders are waiting.")
+  screen.press(escape + "\t\x1b[Arf")
+  expect io.list_names("case/waiting") == ["order-4.txt"] and io.exists("case/failed/order-3.txt")
+}
+
+test "an old result can only be changed from the list of runs" {
+  var screen = open()
+  screen.press("rp")
+  expect screen.press("r").contains("No order is waiting") and io.exists("case/failed/monday")
+  screen.press("\t" + down)
+  expect screen.press("rx").contains("Filed tuesday as set aside. Explanations: 6 before, 9 now.")
+  expect screen.press("rp").contains("Explanations: 9 before, 6 now.")
+}
+
+test "entering the other result for a known order is announced, and can be taken back" {
+  var screen = open()
+  expect screen.press("erp")
+    .contains("Order alone can't explain the failure: monday failed and order-3.txt passed")
+  expect screen.press("\trf").contains("3 tests could be the spoiler.")
+}
+
+test "a full disk is reported, and nothing is left waiting" {
+  Fs.free_bytes = 0
+  var screen = open()
+  expect screen.press("e").contains("Can't export the order")
+  expect screen.press("r").contains("No order is waiting")
+}
+
+test "no result is taken while the list of runs is out of date" {
+  var screen = open()
+  screen.press("e")
+  io.save("case/passed/short", "cart::add\n")
+  expect screen.press("]erf").contains("out of date")
+  expect io.list_names("case/waiting") == ["order-3.txt", "order-5.txt"]
+}
+
+test "two copies of the program can't both give one run a result" {
+  var first = open()
+  first.press("e")
+  var second = open()
+  first.press("r")
+  second.press("r")
+  first.press("f")
+  text = second.press("p")
+  expect text.contains("Can't save the result") and text.contains("failed order-3.txt")
+  expect io.list_names("case/passed") == ["tuesday"]
 }
 
 test "a screen of any size can be drawn" (columns: u8, rows: u8) {
