@@ -26,6 +26,7 @@ pub type App {
   // The run whose result is being asked for.
   pub readonly asked_run: Size? = none,
   pub notice: Notice? = none,
+  pub is_showing_help: Bool = false,
 }
 
 pub fn App.open(folder: Path) -> App {

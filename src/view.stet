@@ -6,6 +6,7 @@ import ./case_folder
 import ./casebook { Status }
 import ./design { Row }
 import ./explanations { Explanation, Tally }
+import ./help
 import ./names
 
 const max_char_bytes = 4
@@ -50,9 +51,13 @@ pub fn show(edit app: App) {
 
   if ui.is_pressed(:char('u')) { app.undo() }
   if ui.is_pressed(:char('l')) { app.reload() }
+  if ui.is_pressed(:char('?'), help: "help") { app.is_showing_help = true }
   if ui.is_pressed(:char('q'), help: "quit") { ui.quit() }
-  ui.key_help()
+
+  // A dialog lists its own keys.
+  if app.asked_run is none and not app.is_showing_help { ui.key_help() } else { ui.label("") }
   if app.asked_run is some(at) { result_dialog(edit app, at) }
+  if app.is_showing_help { help.show(edit app.is_showing_help) }
 }
 
 fn summary(app: App) {

@@ -229,6 +229,13 @@ test "two copies of the program can't both give one run a result" {
   expect io.list_names("case/passed") == ["tuesday"]
 }
 
+test "the help fits on a small terminal, and Esc closes it" {
+  var screen = open()
+  text = screen.press("?")
+  expect text.contains("An explanation names a spoiler") and text.contains("close")
+  expect not screen.press(escape).contains("An explanation names")
+}
+
 test "a screen of any size can be drawn" (columns: u8, rows: u8) {
   var screen = open((Int(columns), Int(rows)))
   screen.press(down + "]")

@@ -1,0 +1,1 @@
+test_checkout.py::test_total
