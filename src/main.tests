@@ -44,3 +44,12 @@ test "it says why a case can't be loaded" {
   expect main() == 1
   expect Log.lines.any(line => line.contains("case/target.txt: no such file"))
 }
+
+test "an order is exported in one sitting, and gets its result in the next" {
+  run_as_written()
+  Stdin.after(1s, "]eq")
+  expect main() == 0
+  Stdin.after(1s, "rpq")
+  expect main() == 0
+  expect io.read_text("case/passed/order-2.txt") == "pay::total\ncart::add\ncart::drop\n"
+}

@@ -246,3 +246,65 @@ expect failing_width(Tally { failing: 5, passing: 5 }, 10) == 5
 expect failing_width(Tally { failing: 999, passing: 1 }, 10) == 9
 
 expect end_of("cart::add", 9) == "cart::add" and end_of("cart::añadir", 6) == "…ñadir"
+
+// The result that the researcher would get if drop spoils and add cleans.
+fn true_result(file_text: Str) -> Str {
+  var is_spoiled = false
+  for name in file_text.lines() {
+    if name == "pay::total" { break }
+    if name == "cart::drop" { is_spoiled = true }
+    if name == "cart::add" { is_spoiled = false }
+  }
+
+  if is_spoiled { "f" } else { "p" }
+}
+
+fn has_suites_together(file_text: Str) -> Bool {
+  var suites = file_text.lines().map(name => name.cut(':').0)
+  suites.dedup()
+  suites.size == Set.of(suites.map(suite => Text(suite))).size
+}
+
+// Each is an experiment's keys, as positions in a list of those that change or move in the order.
+type Experiments = List<List<u8>> where it.size <= 5
+
+test "any investigation keeps the true explanation, and goes as the division said" (
+  experiments: Experiments,
+) {
+  keys: List<Str> = ["[", "]", "\{", "}", " ", "u", "n", "t", down, left, right, "\t\r"]
+  var screen = open()
+  for choices in experiments {
+    for choice in choices.first_items(12) { screen.press(keys[choice % keys.size]) }
+    shown = screen.app.design.total
+    screen.press("e")
+    [name] = io.list_names("case/waiting") else panic("one order should be waiting")
+    exported = io.read_text("case/waiting/{name}")
+    expect has_suites_together(exported)
+
+    result = true_result(exported)
+    screen.press("]r{result}")
+    book = screen.app.book
+    expect book.explanations.count() == if result == "f" { shown.failing } else { shown.passing }
+    expect book.tests[..2] == ["cart::add", "cart::drop"]
+    expect book.explanations.has(Explanation { spoiler: 1, cleaner: 0 })
+  }
+}
+
+test "no keys or clicks crash it or lose a run" (choices: List<u8>) {
+  var screen = open(), run_count = 2
+  screen.press("")
+  for choice in choices.first_items(60) {
+    events = screen.session.active_events()
+    screen.session.send_event(events[choice % events.size])
+    screen.press("")
+    expect screen.app.load_problem is none and screen.app.book.runs.size >= run_count
+    run_count = screen.app.book.runs.size
+  }
+}
+
+test "a case whose only test is the target can be used" {
+  io.remove_tree("case/passed")
+  io.save("case/failed/monday", "pay::total\n")
+  var screen = open()
+  expect screen.press("n] \t\r\t\rerf").contains("No one spoiler with at most one cleaner fits")
+}
