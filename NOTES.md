@@ -29,3 +29,15 @@
   new one. Entering the result again settles it.
 - Blank lines, spaces around a name and hidden files are ignored.
 - Runs that are waiting or set aside still add their tests to the list.
+- A test other than the target may run twice in a recorded run, and its last turn before the target
+  is the one that counts.
+- A recorded run needn't keep suites together. When its order is copied, each suite goes where its
+  first test ran, and the tests that it lacks are left out.
+- Suites don't nest, and the tests whose names have no suite make up one suite.
+- The first order is that of the last waiting run by name, or else the last failed one, or else the
+  last of any kind. An order that hasn't been exported isn't kept after quitting.
+- Each export is a new file, even for an order that's been exported before.
+- If a run's file can't be read, the program doesn't start. If that happens on a reload, it keeps
+  showing what it had, says so, and takes no result until the folder loads again.
+- If the spoiler is in the target's suite, a cleaner from another suite can't be put between them.
+  When only such cleaners are in doubt, the program says that no order can tell them apart.
