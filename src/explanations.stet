@@ -162,12 +162,7 @@ fn Explanations.all(test_count: Size) -> Explanations {
   claim every spoiler, suspect in result.suspects { suspect.is_untried(spoiler, test_count) }
 
   var suspects = List<Suspect>()
-  for next in 0..test_count {
-    invariant suspects.size == next
-    invariant every spoiler, suspect in suspects { suspect.is_untried(spoiler, test_count) }
-
-    suspects.push(Suspect.untried(next, test_count))
-  }
+  for next in 0..test_count { suspects.push(Suspect.untried(next, test_count)) }
 
   Explanations { suspects }
 }
@@ -184,7 +179,6 @@ fn Explanations.narrow(edit self, run: Evidence) {
   spec before = self
   var since = BitSet.new()
   for at, test in reverse run.earlier {
-    invariant @suspects.size == before.suspects.size
     invariant every other: Size { since.has(other) == runs_from(run.earlier, at, other) }
     invariant every explanation: Explanation {
       @has(explanation)
@@ -192,15 +186,7 @@ fn Explanations.narrow(edit self, run: Evidence) {
           and not (since.has(explanation.spoiler) and contradicts(run, explanation)))
     }
 
-    if not since.has(test) {
-      prove every explanation: Explanation {
-        if explanation.spoiler == test {
-          leaves_spoiled(explanation, run.earlier) == not is_among(explanation.cleaner, since)
-        }
-      }
-
-      @suspects[test].narrow(since, run.outcome)
-    }
+    if not since.has(test) { @suspects[test].narrow(since, run.outcome) }
 
     since.add(test)
   }
@@ -216,13 +202,6 @@ fn Explanations.clear_all_but(edit self, ran: BitSet) {
   }
 
   for test in 0..@suspects.size {
-    invariant @suspects.size == old @suspects.size
-    invariant every explanation: Explanation {
-      @has(explanation)
-        == ((old self).has(explanation)
-          and (explanation.spoiler >= test or ran.has(explanation.spoiler)))
-    }
-
     if not ran.has(test) { @suspects[test] = Suspect {} }
   }
 }

@@ -88,7 +88,6 @@ fn grouped(tests: [Size], suite_of: [Size], suite_count: Size) -> List<List<Size
 
   var members = List.filled(suite_count, List<Size>())
   for done, test in tests {
-    invariant members.size == suite_count
     invariant every suite, listed in members {
       has_no_repeats(listed) and every other: Size {
         listed.has(other) == (tests[..done].has(other) and suite_of[other] == suite)
@@ -111,13 +110,10 @@ pub fn Order.tests(self) -> List<Size> {
 
   var tests = List<Size>()
   for done, suite in @suites {
-    invariant keeps_suites_together(tests, @suite_of) and has_no_repeats(tests)
     invariant every test in 0..@suite_of.size {
       tests.has(test) == (@includes(test) and @suites[..done].has(@suite_of[test]))
     }
 
-    prove not @suites[..done].has(suite)
-    prove every test in tests { @suite_of[test] != suite }
     included = @included_in(suite)
     proof suite_can_follow(tests, included, suite, @suite_of)
     tests.extend(included)
