@@ -45,7 +45,7 @@ memory grow with the square of the number of tests: 50,000 take about 5 seconds 
   and different results. Then, and only then, the verdict is that order alone can't explain it.
 - However an order is rearranged, it keeps each suite's tests together, has the target, and has
   every test that isn't left out just once. Moving a test or a suite leaves none out.
-- The program has no way to replace or remove a file. It only reads, makes folders, creates new
+- The program has no way to replace or remove a run. It only reads, makes folders, creates new
   files and renames to names that are free.
 
 ## What's only tested

@@ -61,7 +61,7 @@ pub fn show(edit app: App) {
 }
 
 fn summary(app: App) {
-  ui.label("Why does {app.book.tests[app.book.target()]} fail?", style: Style { bold: true })
+  ui.text("Why does {app.book.tests[app.book.target()]} fail?", style: Style { bold: true })
   style = match app.verdict {
     :not_the_order(_, _) | :unexplained => Style { color: :yellow, bold: true }
     :solved(_) | :cleaner_unknown(_) | :cleaner_out_of_reach(_) => Style { color: :cyan }
@@ -121,17 +121,21 @@ fn item_name(app: App, row: Row) {
   match row.item {
     :suite(suite) => {
       name = app.book.suites[suite]
-      ui.label(if name.is_empty() { "(no suite)" } else { name }, style: Style { bold: true })
+      name_cell(if name.is_empty() { "(no suite)" } else { name }, Style { bold: true })
     }
     :test(test) => {
-      name = names.split(app.book.tests[test]).1
-      if test == app.book.target() {
-        ui.label(" ▶ {name}", style: Style { color: :yellow, bold: true })
+      (mark, style) = if test == app.book.target() {
+        ("▶", Style { color: :yellow, bold: true })
       } else if app.design.order.includes(test) {
-        ui.label(" • {name}", style: Style { dim: row.is_after_target })
+        ("•", Style { dim: row.is_after_target })
       } else {
-        ui.label(" × {name}", style: Style { dim: true, strike: true })
+        ("×", Style { dim: true, strike: true })
       }
+
+      ui.row(() => {
+        ui.label(" {mark} ", style: Style { ..style, strike: false })
+        name_cell(names.split(app.book.tests[test]).1, style)
+      })
     }
   }
 }
@@ -225,8 +229,8 @@ fn explanation_cell(app: App, explanation: Explanation, column: Size) {
 }
 
 // Long names mostly differ at their ends, so it's the start that's cut off.
-fn name_cell(name: Str) {
-  ui.with_size(height: :fixed(1), (columns, _) => ui.label(end_of(name, columns)))
+fn name_cell(name: Str, style: Style = Style {}) {
+  ui.with_size(height: :fixed(1), (columns, _) => ui.label(end_of(name, columns), style: style))
 }
 
 fn end_of(name: Str, columns: Size) -> Text {

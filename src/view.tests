@@ -229,6 +229,14 @@ test "two copies of the program can't both give one run a result" {
   expect io.list_names("case/passed") == ["tuesday"]
 }
 
+test "long names that differ only in their parameters can be told apart" {
+  stem = "cart::{"adds_an_item_".repeat(6)}"
+  io.save("case/failed/wednesday", "{stem}[euro]\n{stem}[yen]\npay::total\n")
+  var screen = open()
+  screen.press(down)
+  expect screen.highlighted().starts_with("• …") and screen.highlighted().ends_with("item_[euro]")
+}
+
 test "the help fits on a small terminal, and Esc closes it" {
   var screen = open()
   text = screen.press("?")
