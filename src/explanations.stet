@@ -2,7 +2,10 @@
 //
 // The failing test is the *target*. The others are numbered from 0, and a run is given here as the
 // tests that ran before the target, in order.
+part proofs/explanations
+
 import bitset { BitSet }
+import ./bit_counts
 
 // What the target did in a run.
 pub type Outcome = passed | failed
@@ -67,9 +70,45 @@ fn Suspect.has(self, cleaner: Size?) -> Bool {
   if cleaner is some(test) { @cleaners.has(test) } else { @may_lack_cleaner }
 }
 
+// Its explanations, up to but not including the one whose cleaner is `end`.
+spec fn Suspect.listed(self, spoiler: Size, end: Size) -> List<Explanation> {
+  claim result.size == Int(@may_lack_cleaner) + bit_counts.count_below(@cleaners, end)
+  claim has_no_repeats(result) and every one: Explanation {
+    result.has(one)
+      == (one.spoiler == spoiler
+        and @has(one.cleaner)
+        and if one.cleaner is some(test) { test < end })
+  }
+
+  if end == 0 {
+    return if @may_lack_cleaner { [Explanation { spoiler, cleaner: none }] } else { [] }
+  }
+
+  before = @listed(spoiler, end - 1)
+  if @cleaners.has(end - 1) { before + [Explanation { spoiler, cleaner: end - 1 }] } else { before }
+}
+
+fn Suspect.count(self) -> Size {
+  claim every end: Size {
+    if bit_counts.is_below(@cleaners, end) {
+      result == Int(@may_lack_cleaner) + bit_counts.count_below(@cleaners, end)
+    }
+  }
+
+  bit_counts.count(@cleaners) + Int(@may_lack_cleaner)
+}
+
 fn Suspect.cleaner_at(self, number: Size) -> Size? {
+  claim @has(result) and @rank_of(result) == number
+
   if @may_lack_cleaner and number == 0 { return none }
-  @cleaners.iter().get(number - Int(@may_lack_cleaner)) else panic("`blame` counts too many")
+  bit_counts.with_rank(@cleaners, number - Int(@may_lack_cleaner))
+    else panic("`blame` counts too many")
+}
+
+spec fn Suspect.rank_of(self, cleaner: Size?) -> Int {
+  test = cleaner else return 0
+  Int(@may_lack_cleaner) + bit_counts.count_below(@cleaners, test)
 }
 
 // Keeps the explanations that predict `outcome`, where `since` is what ran between the spoiler's
@@ -90,10 +129,49 @@ fn Suspect.narrow(edit self, since: BitSet, outcome: Outcome) {
 
 // A set of explanations. Both lists have an entry for each test, and `blame` says how many of the
 // explanations have that test as their spoiler.
-pub type Explanations { suspects: List<Suspect>, pub readonly blame: List<Size> = [] }
+pub type Explanations { suspects: List<Suspect>, pub readonly blame: List<Size> }
+  claim @blame.size == @suspects.size
+  claim every spoiler, suspect in @suspects {
+    bit_counts.is_below(suspect.cleaners, @suspects.size)
+      and @blame[spoiler] == suspect.listed(spoiler, @suspects.size).size
+  }
+
+spec fn is_kept(explanation: Explanation, suspects: [Suspect]) -> Bool {
+  explanation.spoiler < suspects.size and suspects[explanation.spoiler].has(explanation.cleaner)
+}
 
 pub fn Explanations.has(self, explanation: Explanation) -> Bool {
   explanation.spoiler < @suspects.size and @suspects[explanation.spoiler].has(explanation.cleaner)
+}
+
+// The set as a plain list. Every claim about a count speaks of this.
+pub spec fn Explanations.listed(self) -> List<Explanation> {
+  claim has_no_repeats(result)
+  claim every one: Explanation { result.has(one) == @has(one) }
+
+  @listed_below(@suspects.size)
+}
+
+// Those whose spoiler is below `end`.
+spec fn Explanations.listed_below(self, end: Size) -> List<Explanation> {
+  require end <= @suspects.size
+  claim result.size == @blame[..end].sum()
+  claim has_no_repeats(result)
+    and every one: Explanation { result.has(one) == (one.spoiler < end and @has(one)) }
+
+  if end == 0 { [] } else { @listed_below(end - 1) + @blaming(end - 1) }
+}
+
+spec fn Explanations.blaming(self, spoiler: Size) -> List<Explanation> {
+  require spoiler < @suspects.size
+
+  @suspects[spoiler].listed(spoiler, @suspects.size)
+}
+
+spec fn has_no_repeats(listed: [Explanation]) -> Bool {
+  every first in 0..listed.size {
+    every second in 0..first { listed[first] != listed[second] }
+  }
 }
 
 // Returns every explanation, over this many tests, that none of the runs contradicts.
@@ -108,24 +186,68 @@ pub fn Explanations.fitting(test_count: Size, runs: [Evidence]) -> Explanations 
         and every run in runs { not contradicts(run, explanation) })
   }
 
-  var kept = Explanations.all(test_count)
-  for run in runs { kept.narrow(run) }
-  kept.blame =
-    kept.suspects.map(suspect => suspect.cleaners.count() + Int(suspect.may_lack_cleaner))
-  kept
+  claim result.blame.size == test_count
+
+  var suspects = all_untried(test_count)
+  for run in runs { narrow(edit suspects, run) }
+  counted(suspects)
 }
 
-pub fn Explanations.count(self) -> Size { @blame.sum() }
+fn counted(take suspects: List<Suspect>) -> Explanations {
+  proved require every one: Explanation {
+    if is_kept(one, suspects) { is_well_formed(one, suspects.size) }
+  }
+
+  claim identical(result.suspects, suspects)
+
+  prove every spoiler in 0..suspects.size {
+    bit_counts.is_below(suspects[spoiler].cleaners, suspects.size)
+  } by {
+    prove every cleaner: Size {
+      if suspects[spoiler].cleaners.has(cleaner) { cleaner < suspects.size }
+    } by {
+      kept_is_well_formed(Explanation { spoiler, cleaner }, suspects)
+    }
+  }
+
+  Explanations { blame: suspects.map(suspect => suspect.count()), suspects }
+}
+
+pub fn Explanations.count(self) -> Size {
+  claim result == @listed().size
+
+  @blame.sum()
+}
+
+pub proof fn Explanations.blame_is_exact(self, spoiler: Size) {
+  require spoiler < @blame.size
+  claim @blame[spoiler] == @listed().count(one => one.spoiler == spoiler)
+
+  @counts_within_suspect(spoiler, @suspects.size, _ => true)
+}
 
 // Explanations are numbered by spoiler and then by cleaner, starting with no cleaner. This is the
 // number of the first one that blames `spoiler`.
-pub fn Explanations.first_blaming(self, spoiler: Size) -> Size { @blame[..spoiler].sum() }
+pub fn Explanations.first_blaming(self, spoiler: Size) -> Size {
+  claim result == @listed().count(one => one.spoiler < spoiler)
+
+  first = @blame[..spoiler].sum()
+  proof @counts_those_below(spoiler, @suspects.size)
+  first
+}
 
 pub fn Explanations.get(self, number: Size) -> Explanation? {
+  claim result == @listed().get(number)
+
   var left = number
   for spoiler, blame in @blame {
+    invariant left == number - @listed_below(spoiler).size
+
     if left < blame {
-      return Explanation { spoiler, cleaner: @suspects[spoiler].cleaner_at(left) }
+      cleaner = @suspects[spoiler].cleaner_at(left)
+      proof @suspects[spoiler].lists_by_rank(spoiler, cleaner, @suspects.size)
+      proof @list_only_grows(spoiler + 1, @suspects.size)
+      return Explanation { spoiler, cleaner }
     }
 
     left -= blame
@@ -157,52 +279,54 @@ pub fn Explanations.divide(self, earlier: [Size]) -> Division {
   Division { total: Tally { failing, passing: @count() - failing }, by_spoiler }
 }
 
-fn Explanations.all(test_count: Size) -> Explanations {
-  claim result.suspects.size == test_count
-  claim every spoiler, suspect in result.suspects { suspect.is_untried(spoiler, test_count) }
+fn all_untried(test_count: Size) -> List<Suspect> {
+  claim result.size == test_count
+  claim every spoiler, suspect in result { suspect.is_untried(spoiler, test_count) }
 
   var suspects = List<Suspect>()
   for next in 0..test_count { suspects.push(Suspect.untried(next, test_count)) }
 
-  Explanations { suspects }
+  suspects
 }
 
 // Discards the explanations that the run contradicts.
-fn Explanations.narrow(edit self, run: Evidence) {
-  require every test in run.earlier { test < @suspects.size }
-  claim @suspects.size == old @suspects.size
+fn narrow(edit suspects: List<Suspect>, run: Evidence) {
+  require every test in run.earlier { test < suspects.size }
+  claim suspects.size == old suspects.size
   claim every explanation: Explanation {
-    @has(explanation) == ((old self).has(explanation) and not contradicts(run, explanation))
+    is_kept(explanation, suspects)
+      == (is_kept(explanation, old suspects) and not contradicts(run, explanation))
   }
 
   // Going backward from the target, each test is first met at its last turn.
-  spec before = self
+  spec before = suspects
   var since = BitSet.new()
   for at, test in reverse run.earlier {
     invariant every other: Size { since.has(other) == runs_from(run.earlier, at, other) }
     invariant every explanation: Explanation {
-      @has(explanation)
-        == (before.has(explanation)
+      is_kept(explanation, suspects)
+        == (is_kept(explanation, before)
           and not (since.has(explanation.spoiler) and contradicts(run, explanation)))
     }
 
-    if not since.has(test) { @suspects[test].narrow(since, run.outcome) }
+    if not since.has(test) { suspects[test].narrow(since, run.outcome) }
 
     since.add(test)
   }
 
-  if run.outcome is :failed { @clear_all_but(since) }
+  if run.outcome is :failed { clear_all_but(edit suspects, since) }
 }
 
 // A test that didn't run can't have caused a failure.
-fn Explanations.clear_all_but(edit self, ran: BitSet) {
-  claim @suspects.size == old @suspects.size
+fn clear_all_but(edit suspects: List<Suspect>, ran: BitSet) {
+  claim suspects.size == old suspects.size
   claim every explanation: Explanation {
-    @has(explanation) == ((old self).has(explanation) and ran.has(explanation.spoiler))
+    is_kept(explanation, suspects)
+      == (is_kept(explanation, old suspects) and ran.has(explanation.spoiler))
   }
 
-  for test in 0..@suspects.size {
-    if not ran.has(test) { @suspects[test] = Suspect {} }
+  for test in 0..suspects.size {
+    if not ran.has(test) { suspects[test] = Suspect {} }
   }
 }
 
