@@ -162,8 +162,11 @@ spec fn Explanations.listed_below(self, end: Size) -> List<Explanation> {
   if end == 0 { [] } else { @listed_below(end - 1) + @blaming(end - 1) }
 }
 
-spec fn Explanations.blaming(self, spoiler: Size) -> List<Explanation> {
-  require spoiler < @suspects.size
+// The same, for just the explanations that have this spoiler.
+pub spec fn Explanations.blaming(self, spoiler: Size) -> List<Explanation> {
+  require spoiler < @blame.size
+  claim has_no_repeats(result) and result.size == @blame[spoiler]
+  claim every one: Explanation { result.has(one) == (one.spoiler == spoiler and @has(one)) }
 
   @suspects[spoiler].listed(spoiler, @suspects.size)
 }
@@ -219,13 +222,6 @@ pub fn Explanations.count(self) -> Size {
   @blame.sum()
 }
 
-pub proof fn Explanations.blame_is_exact(self, spoiler: Size) {
-  require spoiler < @blame.size
-  claim @blame[spoiler] == @listed().count(one => one.spoiler == spoiler)
-
-  @counts_within_suspect(spoiler, @suspects.size, _ => true)
-}
-
 // Explanations are numbered by spoiler and then by cleaner, starting with no cleaner. This is the
 // number of the first one that blames `spoiler`.
 pub fn Explanations.first_blaming(self, spoiler: Size) -> Size {
@@ -259,24 +255,62 @@ pub fn Explanations.get(self, number: Size) -> Explanation? {
 // How many explanations say that the target will fail, and how many that it will pass.
 pub data Tally { failing: Size, passing: Size }
 
+pub spec fn is_tally_of(tally: Tally, listed: [Explanation], earlier: [Size]) -> Bool {
+  tally.failing == listed.count(one => leaves_spoiled(one, earlier))
+    and tally.failing + tally.passing == listed.size
+}
+
 // `by_spoiler` has an entry for each test.
 pub data Division { total: Tally, by_spoiler: List<Tally> }
 
 // Counts the predictions for a run in which `earlier` comes before the target.
 pub fn Explanations.divide(self, earlier: [Size]) -> Division {
+  claim is_tally_of(result.total, @listed(), earlier)
+  claim result.by_spoiler.size == @blame.size
+    and every spoiler, tally in result.by_spoiler { is_tally_of(tally, @blaming(spoiler), earlier) }
+
+  by_spoiler = @tally_each_spoiler(earlier)
+  failing = by_spoiler.sum(tally => tally.failing)
+  proof @tallies_add_up(by_spoiler, earlier, by_spoiler.size)
+  Division { total: Tally { failing, passing: @count() - failing }, by_spoiler }
+}
+
+fn Explanations.tally_each_spoiler(self, earlier: [Size]) -> List<Tally> {
+  claim result.size == @blame.size
+  claim every spoiler, tally in result { is_tally_of(tally, @blaming(spoiler), earlier) }
+
   var by_spoiler = @blame.map(blame => Tally { failing: 0, passing: blame })
   var since = BitSet.new()
-  for test in reverse earlier {
+  for at, test in reverse earlier {
+    invariant by_spoiler.size == @blame.size
+    invariant every other: Size { since.has(other) == runs_from(earlier, at, other) }
+    invariant every spoiler, tally in by_spoiler {
+      if since.has(spoiler) {
+        is_tally_of(tally, @blaming(spoiler), earlier)
+      } else {
+        tally.failing == 0 and tally.passing == @blame[spoiler]
+      }
+    }
+
     if not since.has(test) {
-      passing = @suspects[test].cleaners.count_shared(since)
+      passing = bit_counts.count_shared(@suspects[test].cleaners, since)
+      proof last_turn_decides(earlier, at, since)
+      proof @suspects[test].passes_if_cleaned(test, earlier, since, @suspects.size)
       by_spoiler[test] = Tally { failing: @blame[test] - passing, passing }
     }
 
     since.add(test)
   }
 
-  failing = by_spoiler.sum(tally => tally.failing)
-  Division { total: Tally { failing, passing: @count() - failing }, by_spoiler }
+  prove every spoiler in 0..@blame.size {
+    if not since.has(spoiler) {
+      @blaming(spoiler).count(one => leaves_spoiled(one, earlier)) == 0
+    }
+  } by {
+    @passes_if_absent(spoiler, earlier)
+  }
+
+  by_spoiler
 }
 
 fn all_untried(test_count: Size) -> List<Suspect> {

@@ -22,28 +22,46 @@ proof fn Explanations.counts_those_below(self, spoiler: Size, end: Size) {
   if spoiler < end { @counts_those_below(spoiler, end - 1) }
 }
 
-proof fn Explanations.counts_within_suspect(
-  self,
-  spoiler: Size,
-  end: Size,
-  is_counted: fn(Explanation) -> Bool,
-) {
-  require spoiler < end <= @suspects.size
-  claim @listed_below(end).count(one => one.spoiler == spoiler and is_counted(one))
-    == @blaming(spoiler).count(is_counted)
-
-  if spoiler < end - 1 {
-    @counts_within_suspect(spoiler, end - 1, is_counted)
-  } else {
-    count_range(@listed_below(spoiler), one => one.spoiler == spoiler and is_counted(one))
-    count_same(@blaming(spoiler), one => one.spoiler == spoiler and is_counted(one), is_counted)
-  }
-}
-
 proof fn kept_is_well_formed(kept: Explanation, suspects: [Suspect]) {
   require every one: Explanation {
     if is_kept(one, suspects) { is_well_formed(one, suspects.size) }
   }
 
   claim if is_kept(kept, suspects) { is_well_formed(kept, suspects.size) }
+}
+
+// `since` is what ran after position `at`, which is the last turn of the test that's there.
+proof fn last_turn_decides(earlier: [Size], at: Size, since: BitSet) {
+  require at < earlier.size, not since.has(earlier[at])
+  require every other: Size { since.has(other) == runs_from(earlier, at + 1, other) }
+  claim every one: Explanation {
+    if one.spoiler == earlier[at] { leaves_spoiled(one, earlier) != is_among(one.cleaner, since) }
+  }
+}
+
+proof fn Suspect.passes_if_cleaned(self, spoiler: Size, earlier: [Size], since: BitSet, end: Size) {
+  require every one: Explanation {
+    if one.spoiler == spoiler { leaves_spoiled(one, earlier) != is_among(one.cleaner, since) }
+  }
+
+  claim @listed(spoiler, end).count(one => leaves_spoiled(one, earlier))
+    == @listed(spoiler, end).size - bit_counts.shared_below(@cleaners, since, end)
+
+  if end > 0 { @passes_if_cleaned(spoiler, earlier, since, end - 1) }
+}
+
+proof fn Explanations.passes_if_absent(self, spoiler: Size, earlier: [Size]) {
+  require spoiler < @blame.size, not earlier.has(spoiler)
+  claim @blaming(spoiler).count(one => leaves_spoiled(one, earlier)) == 0
+
+  count_range(@blaming(spoiler), one => leaves_spoiled(one, earlier))
+}
+
+proof fn Explanations.tallies_add_up(self, by_spoiler: [Tally], earlier: [Size], end: Size) {
+  require end <= by_spoiler.size, by_spoiler.size == @blame.size
+  require every spoiler, tally in by_spoiler { is_tally_of(tally, @blaming(spoiler), earlier) }
+  claim by_spoiler[..end].sum(tally => tally.failing)
+    == @listed_below(end).count(one => leaves_spoiled(one, earlier))
+
+  if end > 0 { @tallies_add_up(by_spoiler, earlier, end - 1) }
 }
