@@ -1,7 +1,9 @@
 // Everything that's known about one failure: the tests, the runs, and the explanations that fit.
 import unicode
 import ./conflicts
-import ./explanations { Evidence, Explanations, Outcome }
+import ./explanations {
+  Evidence, Explanation, Explanations, Outcome, is_well_formed, leaves_spoiled,
+}
 import ./names
 
 // Only a run that has an outcome counts for or against an explanation.
@@ -17,6 +19,25 @@ pub data RunFile { name: Text, status: Status, text: Text }
 
 pub data Run { name: Text, status: Status, tests: List<Size> }
 
+// What runs before the target. The code has `before_target`, which is checked against this.
+pub spec fn lead_up(tests: [Size], target: Int) -> [Size] {
+  tests[..tests.find_where(test => test == target) else tests.size]
+}
+
+// This names each status itself, so that a slip in their table can't go unnoticed.
+pub spec fn Run.contradicts(self, explanation: Explanation, target: Int) -> Bool {
+  match @status {
+    :passed => leaves_spoiled(explanation, lead_up(@tests, target))
+    :failed => not leaves_spoiled(explanation, lead_up(@tests, target))
+    :waiting | :set_aside => false
+  }
+}
+
+pub spec fn Run.conflicts_with(self, other: Run, target: Int) -> Bool {
+  (@status, other.status) is (:passed, :failed) | (:failed, :passed)
+    and lead_up(@tests, target) == lead_up(other.tests, target)
+}
+
 // A run has one result, so it has to run the target just once.
 pub data BadRun { name: Text, status: Status, target_turns: Size }
 
@@ -30,6 +51,29 @@ pub type Casebook {
   pub readonly explanations: Explanations,
   pub readonly conflict: (Size, Size)?,
 }
+  claim @tests.size == @suite_of.size == @explanations.blame.size + 1
+  claim are_those_that_fit(@explanations, @runs, @tests.size - 1)
+  claim is_conflict_in(@conflict, @runs, @tests.size - 1)
+
+// An explanation is kept if, and only if, no run contradicts it.
+pub spec fn are_those_that_fit(kept: Explanations, runs: [Run], target: Int) -> Bool {
+  every explanation: Explanation {
+    kept.has(explanation)
+      == (is_well_formed(explanation, target)
+        and every run in runs { not run.contradicts(explanation, target) })
+  }
+}
+
+// It names two runs that conflict, and is none only if no two do.
+pub spec fn is_conflict_in(conflict: (Size, Size)?, runs: [Run], target: Int) -> Bool {
+  if conflict is some((first, second)) {
+    first < second < runs.size and runs[first].conflicts_with(runs[second], target)
+  } else {
+    every first in runs {
+      every second in runs { not first.conflicts_with(second, target) }
+    }
+  }
+}
 
 pub fn Casebook.new(target: Str, files: [RunFile]) -> Casebook {
   tests = tests_named_in(files, target)
@@ -40,16 +84,40 @@ pub fn Casebook.new(target: Str, files: [RunFile]) -> Casebook {
   suite_numbers = numbered(suites)
   suite_of = tests.map(test => number_of(names.split(test).0, suite_numbers))
 
+  (explanations, conflict) = weigh(runs, tests.size - 1)
+  Casebook { tests, suites, suite_of, runs, explanations, conflict }
+}
+
+// Returns the explanations that fit the runs, and the positions of two runs that conflict.
+fn weigh(runs: [Run], target: Size) -> (Explanations, (Size, Size)?) {
+  claim are_those_that_fit(result.0, runs, target) and result.0.blame.size == target
+  claim is_conflict_in(result.1, runs, target)
+
   var evidence = List<Evidence>(), sources = List<Size>()
   for at, run in runs {
+    invariant sources.size == evidence.size and every number, source in sources {
+      source < at and is_evidence_of(evidence[number], runs[source], target)
+    }
+
+    invariant every second in 0..sources.size {
+      every first in 0..second { sources[first] < sources[second] }
+    }
+
+    invariant every done in 0..at {
+      if runs[done].status is :passed | :failed { sources.has(done) }
+    }
+
     outcome = run.status.outcome else continue
-    evidence.push(Evidence { earlier: before_target(run.tests, tests.size - 1), outcome })
+    evidence.push(Evidence { earlier: before_target(run.tests, target), outcome })
     sources.push(at)
   }
 
-  explanations = Explanations.fitting(tests.size - 1, evidence)
   conflict = conflicts.find(evidence).map(((first, second)) => (sources[first], sources[second]))
-  Casebook { tests, suites, suite_of, runs, explanations, conflict }
+  (Explanations.fitting(target, evidence), conflict)
+}
+
+spec fn is_evidence_of(evidence: Evidence, run: Run, target: Int) -> Bool {
+  evidence.earlier == lead_up(run.tests, target) and run.status.outcome == evidence.outcome
 }
 
 pub fn Casebook.target(self) -> Size { @tests.size - 1 }
@@ -70,6 +138,8 @@ pub fn Casebook.file_text(self, tests: [Size]) -> Text {
 }
 
 pub fn before_target(tests: [Size], target: Size) -> [Size] {
+  claim result == lead_up(tests, target)
+
   tests[..tests.find(target) else panic("every run has the target")]
 }
 
