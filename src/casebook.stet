@@ -52,8 +52,24 @@ pub type Casebook {
   pub readonly conflict: (Size, Size)?,
 }
   claim @tests.size == @suite_of.size == @explanations.blame.size + 1
+  claim are_distinct(@tests) and are_distinct(@suites)
+  claim every test, suite in @suite_of {
+    suite < @suites.size and @suites[suite] == names.split(@tests[test]).0
+  }
   claim are_those_that_fit(@explanations, @runs, @tests.size - 1)
   claim is_conflict_in(@conflict, @runs, @tests.size - 1)
+
+spec fn are_distinct(all: [Text]) -> Bool {
+  every first in 0..all.size {
+    every second in 0..first { all[first] != all[second] }
+  }
+}
+
+// Each of the numbers is the position in `all` of the matching name.
+spec fn stand_for(numbers: [Size], named: [Str], all: [Text]) -> Bool {
+  numbers.size == named.size
+    and every at, number in numbers { number < all.size and all[number] == named[at] }
+}
 
 // An explanation is kept if, and only if, no run contradicts it.
 pub spec fn are_those_that_fit(kept: Explanations, runs: [Run], target: Int) -> Bool {
@@ -76,14 +92,24 @@ pub spec fn is_conflict_in(conflict: (Size, Size)?, runs: [Run], target: Int) ->
 }
 
 pub fn Casebook.new(target: Str, files: [RunFile]) -> Casebook {
+  claim succeeds == every file in files { names_in(file.text).count(name => name == target) == 1 }
+  claim if succeeds {
+    result.tests.last() == target and result.runs.size == files.size
+  }
+
+  // Each run has its file's name and status, and the tests that are named there, in that order.
+  claim if succeeds {
+    every at, run in result.runs {
+      run.name == files[at].name
+        and run.status == files[at].status
+        and stand_for(run.tests, names_in(files[at].text), result.tests)
+    }
+  }
+
   tests = tests_named_in(files, target)
   numbers = numbered(tests)
-  runs = files.map(file => read_run(file, numbers, tests.size - 1))
-
-  suites = Set.of(tests.map(test => Text(names.split(test).0))).keys()
-  suite_numbers = numbered(suites)
-  suite_of = tests.map(test => number_of(names.split(test).0, suite_numbers))
-
+  runs = files.map(file => read_run(file, tests, numbers))
+  (suites, suite_of) = suites_of(tests)
   (explanations, conflict) = weigh(runs, tests.size - 1)
   Casebook { tests, suites, suite_of, runs, explanations, conflict }
 }
@@ -157,19 +183,47 @@ fn without_padding(line: Str) -> Str {
 
 // A run with no result adds its tests too, so that setting one aside never loses an explanation.
 fn tests_named_in(files: [RunFile], target: Str) -> List<Text> {
+  claim are_distinct(result) and result.last() == target
+
   var others = Set<Text>()
   for file in files {
+    invariant not others.has(target)
+
     for name in names_in(file.text) {
+      invariant not others.has(target)
+
       if name != target and not others.has(name) { others.add(name) }
     }
   }
 
+  prove are_distinct(others.keys())
   var tests = others.keys().sorted()
+  prove are_distinct(tests)
+  prove every test in tests { others.has(test) }
   tests.push(target)
   tests
 }
 
+// Returns the suites' names, and the number of each test's suite.
+fn suites_of(tests: [Text]) -> (List<Text>, List<Size>) {
+  claim are_distinct(result.0) and result.1.size == tests.size
+  claim every test, suite in result.1 {
+    suite < result.0.size and result.0[suite] == names.split(tests[test]).0
+  }
+
+  suites = Set.of(tests.map(test => Text(names.split(test).0))).keys()
+  numbers = numbered(suites)
+  suite_of = tests.map(test => number_of(names.split(test).0, numbers))
+  (suites, suite_of)
+}
+
+spec fn is_numbering(numbers: Map<Text, Size>, all: [Text]) -> Bool {
+  every name, number in numbers { number < all.size and all[number] == name }
+}
+
 pub fn numbered(all: [Text]) -> Map<Text, Size> {
+  claim is_numbering(result, all)
+
   var numbers = Map<Text, Size>()
   for number, name in all { numbers[name] = number }
   numbers
@@ -179,9 +233,17 @@ fn number_of(name: Str, numbers: Map<Text, Size>) -> Size {
   numbers.get(name) else panic("every name has been given a number")
 }
 
-fn read_run(file: RunFile, numbers: Map<Text, Size>, target: Size) -> Run {
+fn read_run(file: RunFile, all: [Text], numbers: Map<Text, Size>) -> Run {
+  proved require all.size > 0, are_distinct(all), is_numbering(numbers, all)
+  claim succeeds == (names_in(file.text).count(name => name == all[all.size - 1]) == 1)
+  claim if succeeds {
+    result.name == file.name
+      and result.status == file.status
+      and stand_for(result.tests, names_in(file.text), all)
+  }
+
   tests = names_in(file.text).map(name => number_of(name, numbers))
-  target_turns = tests.count(test => test == target)
+  target_turns = tests.count(test => test == all.size - 1)
   if target_turns != 1 {
     fail BadRun { name: file.name, status: file.status, target_turns }
   }
