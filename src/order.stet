@@ -54,37 +54,126 @@ pub spec fn keeps_suites_together(tests: [Size], suite_of: [Size]) -> Bool {
   }
 }
 
+// Where a number first appears, or the list's size if it doesn't.
+spec fn place(numbers: [Size], number: Int) -> Int {
+  numbers.find_where(other => other == number) else numbers.size
+}
+
+// The same for a suite's first test.
+spec fn suite_place(tests: [Size], suite: Int, suite_of: [Size]) -> Int {
+  tests.find_where(test => test < suite_of.size and suite_of[test] == suite) else tests.size
+}
+
+// Whether one test is listed above another, even if either is left out.
+pub spec fn Order.precedes(self, first: Size, second: Size) -> Bool {
+  if first >= @suite_of.size or second >= @suite_of.size { return false }
+  suite = @suite_of[first]
+  if suite == @suite_of[second] {
+    place(@members[suite], first) < place(@members[suite], second)
+  } else {
+    place(@suites, suite) < place(@suites, @suite_of[second])
+  }
+}
+
+// These are just the tests that aren't left out, as they're listed.
+pub spec fn Order.runs_as(self, tests: [Size]) -> Bool {
+  (every test: Size {
+    tests.has(test) == (test < @suite_of.size and @includes(test))
+  }) and @is_followed_by(tests)
+}
+
+spec fn Order.is_followed_by(self, tests: [Size]) -> Bool {
+  every second in 0..tests.size {
+    every first in 0..second { @precedes(tests[first], tests[second]) }
+  }
+}
+
 // Follows `run` as closely as the suites allow: a suite goes where its first test ran. Tests that
 // aren't in the run are left out, and listed after those that are.
 pub fn Order.like(run: [Size], suite_of: [Size], suite_count: Size, target: Size) -> Order {
   require run.has(target), every test in run { test < suite_of.size }
   require every suite in suite_of { suite < suite_count }
+  claim result.suite_of == suite_of and result.target == target
+  claim every test in 0..suite_of.size { result.includes(test) == run.has(test) }
+  claim every first, first_suite in suite_of {
+    every second, second_suite in suite_of {
+      if suite_place(run, first_suite, suite_of) < suite_place(run, second_suite, suite_of)
+          or first_suite == second_suite and place(run, first) < place(run, second) {
+        result.precedes(first, second)
+      }
+    }
+  }
 
   var left_out = BitSet.new().complement(suite_of.size)
   var test_ranks = List.filled(suite_of.size, run.size)
   var suite_ranks = List.filled(suite_count, run.size)
   for at, test in reverse run {
+    invariant every other in 0..suite_of.size { left_out.has(other) != run[at..].has(other) }
+    invariant every other, rank in test_ranks {
+      if place(run, other) >= at { rank == place(run, other) }
+    }
+
+    invariant every suite, rank in suite_ranks {
+      if suite_place(run, suite, suite_of) >= at { rank == suite_place(run, suite, suite_of) }
+    }
+
     left_out.remove(test)
     test_ranks[test] = at
     suite_ranks[suite_of[test]] = at
   }
 
-  left_out.remove(target)
-  members = grouped(by_rank(test_ranks), suite_of, suite_count)
+  ranked(test_ranks, suite_ranks, suite_of, target, left_out)
+}
+
+// Lower ranks go first, both among the suites and within each.
+fn ranked(
+  test_ranks: [Int],
+  suite_ranks: [Int],
+  suite_of: [Size],
+  target: Size,
+  take left_out: BitSet,
+) -> Order {
+  proved require test_ranks.size == suite_of.size, target < suite_of.size, not left_out.has(target)
+  proved require every suite in suite_of { suite < suite_ranks.size }
+  claim result.suite_of == suite_of
+    and result.target == target
+    and identical(result.left_out, left_out)
+  claim every first, first_suite in suite_of {
+    every second, second_suite in suite_of {
+      if suite_ranks[first_suite] < suite_ranks[second_suite]
+          or first_suite == second_suite and test_ranks[first] < test_ranks[second] {
+        result.precedes(first, second)
+      }
+    }
+  }
+
+  members = grouped(by_rank(test_ranks), suite_of, suite_ranks.size)
   Order { suite_of, target, suites: by_rank(suite_ranks), members, left_out }
 }
 
 // Returns the positions in `ranks`, the one with the lowest rank first.
 fn by_rank(ranks: [Int]) -> List<Size> {
   claim lists_all_below(result, ranks.size)
+  claim every first in 0..ranks.size {
+    every second in 0..ranks.size {
+      if ranks[first] < ranks[second] { place(result, first) < place(result, second) }
+    }
+  }
 
   List.filled_by(ranks.size, at => Size(at)).sorted_by(at => ranks[at])
+}
+
+spec fn keeps_order_of(part: [Size], whole: [Size]) -> Bool {
+  every second in 0..part.size {
+    every first in 0..second { place(whole, part[first]) < place(whole, part[second]) }
+  }
 }
 
 fn grouped(tests: [Size], suite_of: [Size], suite_count: Size) -> List<List<Size>> {
   proved require lists_all_below(tests, suite_of.size)
   proved require every suite in suite_of { suite < suite_count }
   claim result.size == suite_count and lists_each_test(result, suite_of)
+  claim every listed in result { keeps_order_of(listed, tests) }
 
   var members = List.filled(suite_count, List<Size>())
   for done, test in tests {
@@ -94,6 +183,11 @@ fn grouped(tests: [Size], suite_of: [Size], suite_count: Size) -> List<List<Size
       }
     }
 
+    invariant every listed in members {
+      keeps_order_of(listed, tests) and every other in listed { place(tests, other) < done }
+    }
+
+    prove place(tests, test) == done
     members[suite_of[test]].push(test)
   }
 
@@ -107,6 +201,7 @@ pub fn Order.tests(self) -> List<Size> {
   claim keeps_suites_together(result, @suite_of)
   claim has_no_repeats(result) and result.has(@target)
   claim every test in 0..@suite_of.size { result.has(test) == @includes(test) }
+  claim @runs_as(result)
 
   var tests = List<Size>()
   for done, suite in @suites {
@@ -114,7 +209,14 @@ pub fn Order.tests(self) -> List<Size> {
       tests.has(test) == (@includes(test) and @suites[..done].has(@suite_of[test]))
     }
 
+    invariant @is_followed_by(tests)
+    invariant every test in tests {
+      test < @suite_of.size and place(@suites, @suite_of[test]) < done
+    }
+
     included = @included_in(suite)
+    prove place(@suites, suite) == done
+    proof @suite_comes_next(tests, included, suite)
     proof suite_can_follow(tests, included, suite, @suite_of)
     tests.extend(included)
   }
@@ -124,7 +226,7 @@ pub fn Order.tests(self) -> List<Size> {
 
 fn Order.included_in(self, suite: Size) -> List<Size> {
   proved require suite < @members.size
-  claim has_no_repeats(result)
+  claim has_no_repeats(result) and keeps_order_of(result, @members[suite])
   claim every test: Size {
     result.has(test) == (@members[suite].has(test) and @includes(test))
   }
@@ -137,6 +239,47 @@ proof fn suite_can_follow(tests: [Size], added: [Size], suite: Size, suite_of: [
   require every test in tests { suite_of[test] != suite }
   require every test in added { test < suite_of.size and suite_of[test] == suite }
   claim keeps_suites_together(tests + added, suite_of) and has_no_repeats(tests + added)
+}
+
+proof fn Order.suite_comes_next(self, tests: [Size], added: [Size], suite: Size) {
+  require suite < @members.size, @is_followed_by(tests), keeps_order_of(added, @members[suite])
+  require every test in tests {
+    test < @suite_of.size and place(@suites, @suite_of[test]) < place(@suites, suite)
+  }
+
+  require every test in added { test < @suite_of.size and @suite_of[test] == suite }
+  claim @is_followed_by(tests + added)
+}
+
+proof fn Order.runs_one_way(self, tests: [Size], others: [Size]) {
+  require @runs_as(tests), @runs_as(others)
+  claim tests == others
+
+  same_members_sorted(tests, others, (first, second) => @precedes(first, second))
+}
+
+// A run that already keeps its suites together, and repeats no test, is copied exactly.
+pub proof fn tidy_run_is_followed(run: [Size], suite_of: [Size], suite_count: Size, target: Size) {
+  require run.has(target), has_no_repeats(run), keeps_suites_together(run, suite_of)
+  require every suite in suite_of { suite < suite_count }
+  claim Order.like(run, suite_of, suite_count, target).tests() == run
+
+  copied = Order.like(run, suite_of, suite_count, target)
+  prove every second in 0..run.size {
+    every first in 0..second { copied.precedes(run[first], run[second]) }
+  } by {
+    suites_start_in_order(run, suite_of, first, second)
+    prove place(run, run[first]) < place(run, run[second])
+  }
+
+  copied.runs_one_way(copied.tests(), run)
+}
+
+proof fn suites_start_in_order(run: [Size], suite_of: [Size], first: Int, second: Int) {
+  require keeps_suites_together(run, suite_of), 0 <= first < second < run.size
+  claim suite_of[run[first]] == suite_of[run[second]]
+    or suite_place(run, suite_of[run[first]], suite_of)
+      < suite_place(run, suite_of[run[second]], suite_of)
 }
 
 // Every suite, each followed by all of its tests.
