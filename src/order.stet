@@ -293,9 +293,24 @@ pub fn Order.items(self) -> List<Item> {
   items
 }
 
+// Whether the item is this test, or its suite.
+pub spec fn Order.is_under(self, test: Size, item: Item) -> Bool {
+  item == :test(test) or test < @suite_of.size and item == :suite(@suite_of[test])
+}
+
 // Moves a test within its suite, or a suite among the others.
 pub fn Order.move(edit self, item: Item, move: Move) {
   claim identical(@left_out, old @left_out) and @suite_of == old @suite_of
+  claim @target == old @target
+
+  // The tests that move keep their order, and so do the rest.
+  claim every first in 0..@suite_of.size {
+    every second in 0..@suite_of.size {
+      if @is_under(first, item) == @is_under(second, item) {
+        @precedes(first, second) == (old self).precedes(first, second)
+      }
+    }
+  }
 
   match item {
     :suite(suite) => move_within(edit @suites, suite, move)
@@ -307,6 +322,14 @@ fn move_within(edit numbers: List<Size>, number: Size, move: Move) {
   proved require has_no_repeats(numbers)
   claim has_no_repeats(numbers)
   claim every other: Size { numbers.has(other) == (old numbers).has(other) }
+  claim every first in numbers {
+    every second in numbers {
+      if first != number and second != number {
+        (place(numbers, first) < place(numbers, second))
+          == (place(old numbers, first) < place(old numbers, second))
+      }
+    }
+  }
 
   from = numbers.find(number) else panic("every suite and test is listed")
   to = match move {
@@ -316,13 +339,42 @@ fn move_within(edit numbers: List<Size>, number: Size, move: Move) {
     :to_bottom => numbers.size - 1
   }
 
+  spec before = numbers
   _ = numbers.remove(from)
+  spec without = numbers
   numbers.insert(to, number)
+  prove every other in without {
+    place(before, other) == place(without, other) + Int(place(without, other) >= from)
+  }
+
+  prove every other in without {
+    place(numbers, other) == place(without, other) + Int(place(without, other) >= to)
+  }
+}
+
+spec fn Order.is_toggled_by(self, test: Size, item: Item) -> Bool {
+  test != @target and @is_under(test, item)
+}
+
+spec fn Order.has_any_in(self, item: Item) -> Bool {
+  any test in 0..@suite_of.size { @is_toggled_by(test, item) and @includes(test) }
 }
 
 // Leaves a test out or puts it back. For a suite, it leaves all of its tests out, or puts them all
 // back if none is in. The target always stays in.
 pub fn Order.toggle(edit self, item: Item) {
+  claim @suite_of == old @suite_of and @target == old @target
+  claim @suites == old @suites and @members == old @members
+
+  claim every test in 0..@suite_of.size {
+    @includes(test)
+      == if @is_toggled_by(test, item) {
+        not (old self).has_any_in(item)
+      } else {
+        (old self).includes(test)
+      }
+  }
+
   tests: List<Size> = match item {
     :suite(suite) => @members[suite]
     :test(test) => [test]
@@ -330,7 +382,13 @@ pub fn Order.toggle(edit self, item: Item) {
 
   is_any_in = tests.any(test => test != @target and @includes(test))
   var left_out = copy @left_out
-  for test in tests {
+  prove every test in 0..@suite_of.size { tests.has(test) == @is_under(test, item) }
+  prove if any test in tests { test < @suite_of.size } { is_any_in == @has_any_in(item) }
+  for done, test in tests {
+    invariant every other: Size {
+      left_out.has(other) == if tests[..done].has(other) { is_any_in } else { @left_out.has(other) }
+    }
+
     if is_any_in { left_out.add(test) } else { left_out.remove(test) }
   }
 

@@ -50,3 +50,101 @@ test "tests and suites can be left out and put back, but the target stays" {
   order.toggle(:suite(2))
   expect order.tests() == [0, 1, 2, 3, 4, 5, 6]
 }
+
+// Tests 0 to 5, each in one of three suites. A suite may be empty, or have every test.
+type AnyTest = Size where it < 6
+type AnySuite = Size where it < 3
+type Selection = suite(AnySuite) | test(AnyTest)
+type Step = move(Selection, Move) | toggle(Selection)
+
+// A plain model of an order, as the screen lists it.
+data Group { suite: Size, tests: List<Size> }
+data Listing { groups: List<Group>, included: List<Size>, target: Size }
+
+fn listing_like(run: [Size], layout: [Size], target: Size) -> Listing {
+  var suites = List<Size>(), tests = List<Size>()
+  for test in run + [0, 1, 2, 3, 4, 5] { tests.push_unique(test) }
+  for suite in run.map(test => layout[test]) + [0, 1, 2] { suites.push_unique(suite) }
+  groups = suites.map(suite => Group { suite, tests: tests.filter(test => layout[test] == suite) })
+  Listing { groups, included: run, target }
+}
+
+fn slide<T>(edit line: List<T>, from: Size?, move: Move) {
+  (direction, distance) = match move {
+    :up => (-1, 1)
+    :down => (1, 1)
+    :to_top => (-1, line.size)
+    :to_bottom => (1, line.size)
+  }
+
+  var at = Int(from else return)
+  for _ in 0..distance {
+    if line.get(at + direction) is none { break }
+    line.swap(at, at + direction)
+    at += direction
+  }
+}
+
+fn Listing.flip(edit self, selected: [Size]) {
+  others = selected.filter(test => test != @target)
+  if others.any(test => @included.has(test)) {
+    @included.retain(test => not others.has(test))
+  } else {
+    @included.extend(others)
+  }
+}
+
+fn Listing.apply(edit self, step: Step) {
+  match step {
+    :move(:suite(suite), move) => {
+      from = @groups.find_where(group => group.suite == suite)
+      slide(edit @groups, from, move)
+    }
+    :move(:test(test), move) => for edit group in @groups {
+      from = group.tests.find(test)
+      slide(edit group.tests, from, move)
+    }
+    :toggle(:suite(suite)) => @flip(@groups.filter(group => group.suite == suite)[0].tests)
+    :toggle(:test(test)) => @flip([test])
+  }
+}
+
+fn expect_as_listed(order: Order, listing: Listing) {
+  var items = List<Item>(), tests = List<Size>()
+  for group in listing.groups {
+    items.push(:suite(group.suite))
+    items.extend(group.tests.map(test => Item.test(test)))
+    tests.extend(group.tests.filter(test => listing.included.has(test)))
+  }
+
+  expect order.items() == items and order.tests() == tests
+}
+
+fn Selection.item(self) -> Item {
+  match self {
+    :suite(suite) => :suite(suite)
+    :test(test) => :test(test)
+  }
+}
+
+test "in any layout, an order is copied, moved and toggled as a plain list is" (
+  drawn_layout: [AnySuite; 6],
+  before: List<AnyTest>,
+  target: AnyTest,
+  after: List<AnyTest>,
+  steps: List<Step>,
+) {
+  layout = drawn_layout.map(suite => Size(suite))
+  run = (before + [target] + after).map(test => Size(test))
+  var order = Order.like(run, layout, 3, target), listing = listing_like(run, layout, target)
+  expect_as_listed(order, listing)
+  for step in steps {
+    match step {
+      :move(selected, move) => order.move(selected.item(), move)
+      :toggle(selected) => order.toggle(selected.item())
+    }
+
+    listing.apply(step)
+    expect_as_listed(order, listing)
+  }
+}
