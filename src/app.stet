@@ -1,7 +1,7 @@
 // The state of the interface, and what the researcher can do to it.
 import ./case_folder
 import ./casebook { Casebook, Status }
-import ./design { Design }
+import ./design { Design, is_order_for }
 import ./explanations { Explanation }
 import ./order { Item, Move, Order }
 import ./verdict { Verdict }
@@ -28,6 +28,9 @@ pub type App {
   pub notice: Notice? = none,
   pub is_showing_help: Bool = false,
 }
+  // What's shown is never left over from an earlier casebook.
+  claim @design.is_for(@book.value) and @verdict == verdict.of(@book.value)
+  claim if @previous is some(arranged) { is_order_for(@book.value, arranged.value) }
 
 pub fn App.open(folder: Path) -> App {
   book = case_folder.load(folder)
@@ -44,6 +47,8 @@ fn starting_run(book: Casebook) -> Size {
 }
 
 fn order_like(book: Casebook, tests: [Size]) -> Order {
+  claim is_order_for(book, result)
+
   Order.like(tests, book.suite_of, book.suites.size, book.target())
 }
 
@@ -111,6 +116,8 @@ pub fn App.undo(edit self) {
 
 // The cursor stays on its test or suite.
 fn App.set_order(edit self, take arranged: Order) {
+  proved require is_order_for(@book.value, arranged)
+
   if arranged.items() == @design.order.items() and arranged.tests() == @design.tests { return }
 
   item = @selected()

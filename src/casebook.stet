@@ -56,6 +56,7 @@ pub type Casebook {
   claim every test, suite in @suite_of {
     suite < @suites.size and @suites[suite] == names.split(@tests[test]).0
   }
+  claim @suite_of == suites_of(@tests).1  // So the same tests always get the same suite numbers.
   claim are_those_that_fit(@explanations, @runs, @tests.size - 1)
   claim is_conflict_in(@conflict, @runs, @tests.size - 1)
 

@@ -1,6 +1,6 @@
 // An order, together with how it would divide the explanations.
 import ./casebook { Casebook }
-import ./explanations { Tally }
+import ./explanations { Explanation, Tally, is_tally_of }
 import ./order { Item, Order }
 
 // `tally` counts the explanations whose spoiler is this test, or is in this suite.
@@ -15,35 +15,95 @@ pub type Design {
   pub readonly total: Tally,
 }
   claim order.keeps_suites_together(@tests, @order.suite_of)
+  claim order.has_no_repeats(@tests) and @tests.has(@order.target)
+  claim @order.runs_as(@tests)
+  claim @earlier == casebook.lead_up(@tests, @order.target)
 
 const no_blame = Tally { failing: 0, passing: 0 }
 
+pub spec fn is_order_for(book: Casebook, arranged: Order) -> Bool {
+  arranged.suite_of == book.suite_of and arranged.target == book.tests.size - 1
+}
+
+// It arranges this casebook's tests, and counts this casebook's explanations.
+pub spec fn Design.is_for(self, book: Casebook) -> Bool {
+  is_order_for(book, @order)
+    and is_tally_of(@total, book.explanations.listed(), @earlier)
+    and every row in @rows { is_tally_of(row.tally, blamed_on(row.item, book), @earlier) }
+}
+
+// The explanations whose spoiler is this test, or is in this suite.
+spec fn blamed_on(item: Item, book: Casebook) -> List<Explanation> {
+  match item {
+    :suite(suite) => blamed_in(suite, book, book.explanations.blame.size)
+    :test(test) if test < book.explanations.blame.size => book.explanations.blaming(test)
+    :test(_) => []
+  }
+}
+
+spec fn blamed_in(suite: Size, book: Casebook, end: Size) -> List<Explanation> {
+  require end <= book.explanations.blame.size
+  claim explanations.has_no_repeats(result) and every one: Explanation {
+    result.has(one)
+      == (one.spoiler < end and book.suite_of[one.spoiler] == suite and book.explanations.has(one))
+  }
+
+  if end == 0 { return [] }
+  before = blamed_in(suite, book, end - 1)
+  if book.suite_of[end - 1] == suite { before + book.explanations.blaming(end - 1) } else { before }
+}
+
 pub fn Design.new(book: Casebook, take arranged: Order) -> Design {
+  proved require is_order_for(book, arranged)
+  claim identical(result.order, arranged) and result.is_for(book)
+
   tests = arranged.tests()
   earlier = copy casebook.before_target(tests, book.target())
   division = book.explanations.divide(earlier)
+  rows = rows_for(arranged.items(), book, division.by_spoiler, proof_only(earlier))
+  Design { order: arranged, tests, earlier, rows, total: division.total }
+}
+
+fn rows_for(
+  items: [Item],
+  book: Casebook,
+  by_spoiler: [Tally],
+  earlier: ProofOnly<List<Size>>,
+) -> List<Row> {
+  proved require by_spoiler.size == book.explanations.blame.size
+  proved require every test, tally in by_spoiler {
+    is_tally_of(tally, book.explanations.blaming(test), earlier)
+  }
+
+  claim every row in result { is_tally_of(row.tally, blamed_on(row.item, book), earlier) }
 
   var by_suite = List.filled(book.suites.size, no_blame)
-  for test, tally in division.by_spoiler {
+  for test, tally in by_spoiler {
+    invariant every suite, total in by_suite {
+      is_tally_of(total, blamed_in(suite, book, test), earlier)
+    }
+
     edit sum = by_suite[book.suite_of[test]]
     sum.failing += tally.failing
     sum.passing += tally.passing
   }
 
   var rows = List<Row>(), is_after_target = false
-  for item in arranged.items() {
+  for item in items {
+    invariant every row in rows { is_tally_of(row.tally, blamed_on(row.item, book), earlier) }
+
     is_target = item == :test(book.target())
     tally = match item {
       :suite(suite) => by_suite[suite]
       :test(_) if is_target => no_blame
-      :test(test) => division.by_spoiler[test]
+      :test(test) => by_spoiler[test]
     }
 
     rows.push(Row { item, tally, is_after_target })
     if is_target { is_after_target = true }
   }
 
-  Design { order: arranged, tests, earlier, rows, total: division.total }
+  rows
 }
 
 pub fn Design.row_of(self, item: Item) -> Size {

@@ -171,7 +171,7 @@ pub spec fn Explanations.blaming(self, spoiler: Size) -> List<Explanation> {
   @suspects[spoiler].listed(spoiler, @suspects.size)
 }
 
-spec fn has_no_repeats(listed: [Explanation]) -> Bool {
+pub spec fn has_no_repeats(listed: [Explanation]) -> Bool {
   every first in 0..listed.size {
     every second in 0..first { listed[first] != listed[second] }
   }

@@ -19,7 +19,7 @@ pub type Order {
   claim lists_all_below(@suites, @members.size)
   claim lists_each_test(@members, @suite_of)
 
-spec fn has_no_repeats(numbers: [Size]) -> Bool {
+pub spec fn has_no_repeats(numbers: [Size]) -> Bool {
   every first in 0..numbers.size {
     every second in 0..first { numbers[first] != numbers[second] }
   }
