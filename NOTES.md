@@ -28,7 +28,8 @@
 - A power cut while a result is being entered can leave the run under both its old status and its
   new one. Entering the result again settles it.
 - Blank lines, spaces around a name and hidden files are ignored.
-- Runs that are waiting or set aside still add their tests to the list.
+- Only a test that some run names can be a spoiler or a cleaner, so "One explanation is left" means
+  among those. Runs that are waiting or set aside still add their tests to the list.
 - A test other than the target may run twice in a recorded run, and its last turn before the target
   is the one that counts.
 - A recorded run needn't keep suites together. When its order is copied, each suite goes where its

@@ -141,6 +141,8 @@ spec fn is_kept(explanation: Explanation, suspects: [Suspect]) -> Bool {
 }
 
 pub fn Explanations.has(self, explanation: Explanation) -> Bool {
+  claim if result { explanation.spoiler < @blame.size }
+
   explanation.spoiler < @suspects.size and @suspects[explanation.spoiler].has(explanation.cleaner)
 }
 

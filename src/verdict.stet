@@ -1,6 +1,9 @@
 // What the runs so far amount to.
-import ./casebook { Casebook }
-import ./explanations { Explanation }
+part proofs/verdict
+
+import ./casebook { Casebook, is_conflict_in, lead_up }
+import ./explanations { Explanation, Explanations, leaves_spoiled }
+import ./order
 
 pub type Verdict =
   // The runs at these positions have the same order and different results.
@@ -15,8 +18,54 @@ pub type Verdict =
   | cleaner_out_of_reach(spoiler: Size)
   | solved(Explanation)
 
+// What each verdict tells her. Only one of them can be true of a casebook.
+spec fn Verdict.is_true_of(self, book: Casebook) -> Bool {
+  kept = book.explanations
+  is_consistent = is_conflict_in(none, book.runs, book.tests.size - 1)
+  has_failed = any run in book.runs { run.status is :failed }
+  needs_cause = is_consistent and has_failed
+  match self {
+    :not_the_order(first, second) => is_conflict_in((first, second), book.runs, book.tests.size - 1)
+    :never_failed => is_consistent and not has_failed
+    :unexplained => needs_cause and kept.listed().size == 0
+    :several_suspects(count) =>
+      needs_cause and count > 1 and count == kept.blame.count(blame => blame > 0)
+    :cleaner_unknown(spoiler) =>
+      needs_cause and differ_only_on_cleaner(kept, spoiler) and can_be_told_apart(book)
+    :cleaner_out_of_reach(spoiler) =>
+      needs_cause and differ_only_on_cleaner(kept, spoiler) and not can_be_told_apart(book)
+    :solved(explanation) => needs_cause and kept.listed() == [explanation]
+  }
+}
+
+spec fn differ_only_on_cleaner(kept: Explanations, spoiler: Size) -> Bool {
+  kept.listed().size > 1 and every one: Explanation {
+    if kept.has(one) { one.spoiler == spoiler }
+  }
+}
+
+spec fn can_be_told_apart(book: Casebook) -> Bool {
+  any tests: List<Size> { could_be_exported(tests, book) and divides(tests, book) }
+}
+
+spec fn could_be_exported(tests: [Size], book: Casebook) -> Bool {
+  tests.has(book.target())
+    and order.has_no_repeats(tests)
+    and order.keeps_suites_together(tests, book.suite_of)
+}
+
+// One explanation predicts a failure for this order, and another a pass.
+spec fn divides(tests: [Size], book: Casebook) -> Bool {
+  earlier = lead_up(tests, book.target())
+  (any one: Explanation { book.explanations.has(one) and leaves_spoiled(one, earlier) })
+    and any one: Explanation {
+      book.explanations.has(one) and not leaves_spoiled(one, earlier)
+    }
+}
+
 pub fn of(book: Casebook) -> Verdict {
   claim (result is :not_the_order(_, _)) == (book.conflict is not none)
+  claim result.is_true_of(book)
 
   if book.conflict is some((first, second)) { return :not_the_order(first, second) }
   if not book.runs.any(run => run.status is :failed) { return :never_failed }
@@ -26,6 +75,7 @@ pub fn of(book: Casebook) -> Verdict {
   if suspect_count > 1 { return :several_suspects(suspect_count) }
   if book.explanations.count() == 1 { return :solved(first) }
 
+  proof one_suspect_has_all_the_blame(book.explanations, first)
   if has_cleaner_to_try(book, first.spoiler) {
     :cleaner_unknown(first.spoiler)
   } else {
@@ -36,12 +86,23 @@ pub fn of(book: Casebook) -> Verdict {
 // A cleaner is tried by running it between the spoiler and the target. If those two share a suite,
 // only a test of that suite can go there.
 fn has_cleaner_to_try(book: Casebook, spoiler: Size) -> Bool {
+  proved require differ_only_on_cleaner(book.explanations, spoiler)
+  claim result == can_be_told_apart(book)
+
   home = book.suite_of[book.target()]
   for cleaner, suite in book.suite_of {
+    invariant every other: Size {
+      if other < cleaner { not is_cleaner_to_try(book, spoiler, other) }
+    }
+
     fits_between = book.suite_of[spoiler] != home or suite == home
-    if fits_between and book.explanations.has(Explanation { spoiler, cleaner }) { return true }
+    if fits_between and book.explanations.has(Explanation { spoiler, cleaner }) {
+      proof trying_a_cleaner_divides(book, spoiler, cleaner)
+      return true
+    }
   }
 
+  proof nothing_else_divides(book, spoiler)
   false
 }
 

@@ -1,4 +1,6 @@
 import ./casebook { Status }
+import ./explanations { Evidence }
+import ./model
 import ./samples { book_of }
 
 fn said(runs: [(Status, Str)]) -> Text {
@@ -36,4 +38,61 @@ test "a cleaner from another suite can't get between two tests of one suite" {
   expect of(book_of([(:failed, "pay::tax pay::total cart::add")])) == :cleaner_out_of_reach(1)
   expect of(book_of([(:failed, "pay::tax pay::total pay::tip")])) == :cleaner_unknown(0)
   expect of(book_of([(:failed, "cart::add pay::total user::new")])) == :cleaner_unknown(0)
+}
+
+// Every order of the target, 3, with any of the tests 0 to 2.
+fn every_order() -> List<List<Size>> {
+  var orders: List<List<Size>> = [[3]]
+  for test in 0..3 {
+    for shorter in copy orders {
+      for at in 0..=shorter.size { orders.push(shorter[..at] + [test] + shorter[at..]) }
+    }
+  }
+
+  orders
+}
+
+fn earlier_in(tests: [Size]) -> [Size] { tests[..tests.find(3) else panic("no target")] }
+
+fn has_whole_suites(tests: [Size], suites: [Str]) -> Bool {
+  var visited = tests.map(test => Text(suites[test]))
+  visited.dedup()
+  visited.size == Set.of(visited).size
+}
+
+test "she's told to stop just when no order that she could export would teach her more" {
+  // The names are in alphabetical order, so that the casebook numbers them as they are here.
+  suites: [Str; 4] = each(
+    ["cart", "cart", "cart", "pay"],
+    ["auth", "cart", "user", "pay"],
+    ["cart", "cart", "pay", "pay"],
+    ["cart", "pay", "user", "pay"],
+    ["pay", "pay", "user", "pay"],
+    ["pay", "pay", "pay", "pay"],
+  )
+  named: List<Text> = ["{suites[0]}::a", "{suites[1]}::b", "{suites[2]}::c", samples.target]
+  truth = each(model.every_explanation(3))
+  var orders = every_order().filter(tests => has_whole_suites(tests, suites))
+  if each(false, true) { orders.reverse() }
+
+  // A casebook knows only the tests that its runs name.
+  var runs: List<(Status, Text)> = [(:waiting, named.join(" "))], evidence = List<Evidence>()
+  var next = orders.find_where(tests => model.play(truth, earlier_in(tests)) == :failed)
+  while next is some(at) {
+    outcome = model.play(truth, earlier_in(orders[at]))
+    evidence.push(Evidence { earlier: earlier_in(orders[at]), outcome })
+    status: Status = if outcome is :failed { :failed } else { :passed }
+    runs.push((status, orders[at].map(test => named[test]).join(" ")))
+
+    left = model.survivors(3, evidence)
+    next = orders.find_where(tests => {
+      left.any(one => model.play(one, earlier_in(tests)) != model.play(truth, earlier_in(tests)))
+    })
+
+    words = said(runs.map(run => (run.0, run.1[..])))
+    expect words.starts_with("One explanation is left") == (left.size == 1)
+    expect words.ends_with("No order that keeps suites together can tell them apart.")
+      == (next is none and left.size > 1)
+    if next is none { expect words.contains(named[truth.spoiler]) }
+  }
 }
