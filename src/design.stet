@@ -1,6 +1,6 @@
 // An order, together with how it would divide the explanations.
-import ./casebook { Casebook }
-import ./explanations { Explanation, Tally, is_tally_of }
+import ./casebook { Casebook, Run }
+import ./explanations { Explanation, Tally, is_tally_of, leaves_spoiled }
 import ./order { Item, Order }
 
 // `tally` counts the explanations whose spoiler is this test, or is in this suite.
@@ -104,6 +104,39 @@ fn rows_for(
   }
 
   rows
+}
+
+// `next` has the same tests as `book`, and the same runs with results, and `entered` too.
+spec fn adds_result(book: Casebook, entered: Run, next: Casebook) -> Bool {
+  next.tests == book.tests and entered.status is :passed | :failed and every run: Run {
+    if run.status is :passed | :failed {
+      next.runs.has(run) == (book.runs.has(run) or run == entered)
+    }
+  }
+}
+
+// The division that she's shown is what she gets.
+pub proof fn Design.foretells_what_is_left(self, book: Casebook, entered: Run, next: Casebook) {
+  require @is_for(book), entered.tests == @tests, adds_result(book, entered, next)
+
+  spec has_failed = entered.status is :failed
+  claim every one: Explanation {
+    next.explanations.has(one)
+      == (book.explanations.has(one) and leaves_spoiled(one, @earlier) == has_failed)
+  }
+
+  claim next.explanations.listed().size == if has_failed { @total.failing } else { @total.passing }
+
+  prove next.runs.has(entered)
+  prove every one: Explanation {
+    next.explanations.has(one)
+      == (book.explanations.has(one) and not entered.contradicts(one, book.target()))
+  }
+
+  left = next.explanations.listed()
+  foretold = book.explanations.listed().filter(one => leaves_spoiled(one, @earlier) == has_failed)
+  pigeonhole(left, one => one, foretold)
+  pigeonhole(foretold, one => one, left)
 }
 
 pub fn Design.row_of(self, item: Item) -> Size {
