@@ -127,6 +127,10 @@ fn App.set_order(edit self, take arranged: Order) {
 }
 
 pub fn App.export(edit self) {
+  claim before case_folder.export(folder, text) {
+    folder == old @folder and text == (old @book).file_text((old @design).tests)
+  }
+
   name = case_folder.export(@folder, @book.file_text(@design.tests)) catch e {
     return @report_failure("Can't export the order: {e.unquoted()}")
   }
@@ -158,6 +162,16 @@ pub fn App.ask_for_result(edit self, may_correct: Bool) {
 pub fn App.cancel_question(edit self) { @asked_run = none }
 
 pub fn App.answer(edit self, status: Status) {
+  // The result goes to the run that she was asked about, whatever order is on the screen.
+  claim before case_folder.set_status(folder, name, from, to) {
+    folder == old @folder
+      and to == status
+      and (old @asked_run) is some(at)
+      and (old @book).runs.get(at) is some(asked)
+      and name == asked.name
+      and from == asked.status
+  }
+
   run = copy @book.runs[@asked_run.take() else panic("there's no question to answer")]
   if run.status == status { return }
 

@@ -71,6 +71,11 @@ fn run_names(folder: Path, status: Status) -> List<Text> {
 
 // Saves an order as a waiting run, and returns its name, which no other run has.
 pub fn export(folder: Path, text: Str) -> Text {
+  claim before io.save_new(_, saved, _) { saved == text.bytes }
+  claim if succeeds {
+    any io.save_new(path, _, _) returned _ { path == path_of(folder, :waiting, result) }
+  }
+
   io.make_folders("{folder}/{subfolder(:waiting)}")
   taken = Status.all.flat_map(status => run_names(folder, status))
   var number = taken.size
@@ -91,6 +96,11 @@ pub fn export(folder: Path, text: Str) -> Text {
 // Moves a run to another subfolder, and returns its name there. That gets a number in front if the
 // name is taken, by another run or by the copy that a power cut during this move can leave.
 pub fn set_status(folder: Path, name: Str, from: Status, to: Status) -> Text {
+  claim before io.rename_new(moved, _, _) { moved == path_of(folder, from, name) }
+  claim if succeeds {
+    any io.rename_new(_, path, _) returned _ { path == path_of(folder, to, result) }
+  }
+
   io.make_folders("{folder}/{subfolder(to)}")
   var number = 0
   loop {

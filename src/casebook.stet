@@ -159,9 +159,15 @@ pub fn Casebook.find_run(self, name: Str, status: Status) -> Size? {
 
 // Returns the text of a run file for these tests.
 pub fn Casebook.file_text(self, tests: [Size]) -> Text {
+  claim result.bytes == tests.flat_map(test => @line_for(test))
+
   var text = ""
   for test in tests { text.add("{@tests[test]}\n") }
   text
+}
+
+spec fn Casebook.line_for(self, test: Size) -> List<u8> {
+  if test < @tests.size { @tests[test].bytes + ['\n'] } else { [] }
 }
 
 pub fn before_target(tests: [Size], target: Size) -> [Size] {

@@ -8,6 +8,7 @@ import system
 import terminal
 import extra/term_ui as ui
 import ./app { App }
+import ./case_folder
 import ./view
 
 // Narrows down which earlier test spoils a later one.
@@ -20,6 +21,11 @@ Options is cli.Cli { folder as "FOLDER" }
 
 // No run is overwritten or deleted: nothing here can replace, rewrite or remove a file.
 claim never uses files except [files.read, io.make_folders, io.save_new, io.rename_new]
+
+// A run is only made by exporting an order, and only moved by entering a result.
+claim never uses files except [files.read, case_folder.export, case_folder.set_status]
+claim never uses case_folder.export except [App.export]
+claim never uses case_folder.set_status except [App.answer]
 
 // How long the program has to finish after a signal such as SIGTERM.
 const time_to_stop = 5s
