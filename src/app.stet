@@ -23,6 +23,8 @@ pub type App {
   pub readonly cursor: Size = 0,
   pub explanation_cursor: Size = 0,
   pub run_cursor: Size,
+  // The run that she has just exported or filed, until the folder has loaded and it's selected.
+  run_to_show: (Text, Status)? = none,
   // The run whose result is being asked for.
   pub readonly asked_run: Size? = none,
   pub notice: Notice? = none,
@@ -194,8 +196,8 @@ fn App.report_failure(edit self, text: Str) {
 }
 
 fn App.show_run(edit self, name: Str, status: Status) {
+  @run_to_show = (name, status)
   @reload()
-  if @book.find_run(name, status) is some(at) { @run_cursor = at }
 }
 
 // Reads the folder again, and keeps the order that's being designed.
@@ -213,7 +215,8 @@ pub fn App.reload(edit self) {
   }
 
   selected = @book.runs[@run_cursor]
-  @run_cursor = book.find_run(selected.name, selected.status) else starting_run(book)
+  (name, status) = @run_to_show.take() else (selected.name, selected.status)
+  @run_cursor = book.find_run(name, status) else starting_run(book)
   @explanation_cursor = 0
   @load_problem = none
   @verdict = verdict.of(book)

@@ -217,6 +217,26 @@ test "no result is taken while the list of runs is out of date" {
   expect io.list_names("case/waiting") == ["order-3.txt", "order-5.txt"]
 }
 
+test "an order that was exported while the screen was out of date still gets its result" {
+  var screen = open()
+  screen.press("e")
+  io.save("case/passed/short", "cart::add\n")
+  expect screen.press(down + "]e").contains("Exported case/waiting/order-5.txt.")
+  io.remove("case/passed/short")
+  screen.press("lrp")
+  expect io.list_names("case/waiting") == ["order-3.txt"]
+  expect io.read_text("case/passed/order-5.txt") == swapped
+}
+
+test "while she's asked for a result, no key changes which run it goes to" {
+  var screen = open()
+  screen.press("e" + down + "]er")
+  io.save("case/failed/another", swapped)
+  screen.press(each("l", "e", "r", "u", "\t\x1b[Ar") + "p")
+  expect io.list_names("case/waiting") == ["order-3.txt"]
+  expect io.read_text("case/passed/order-4.txt") == swapped
+}
+
 test "two copies of the program can't both give one run a result" {
   var first = open()
   first.press("e")
