@@ -37,7 +37,9 @@
 - Suites don't nest, and the tests whose names have no suite make up one suite.
 - The first order is that of the last waiting run by name, or else the last failed one, or else the
   last of any kind. An order that hasn't been exported isn't kept after quitting.
-- Each export is a new file, even for an order that's been exported before.
+- Each export is a new file, even for an order that's been exported before. Its number is higher
+  than that of any other export in the folder.
+- `r` asks about the order that was exported last, unless another waiting run has been selected.
 - If a run's file can't be read, the program doesn't start. If that happens on a reload, it keeps
   showing what it had, says so, and takes no result until the folder loads again.
 - If the spoiler is in the target's suite, a cleaner from another suite can't be put between them.

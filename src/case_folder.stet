@@ -69,7 +69,8 @@ fn run_names(folder: Path, status: Status) -> List<Text> {
   listed.filter(name => not name.starts_with("."))
 }
 
-// Saves an order as a waiting run, and returns its name, which no other run has.
+// Saves an order as a waiting run, and returns its name, which no other run has. Its number is
+// above those of earlier exports, since a restart takes the last waiting name to be the latest.
 pub fn export(folder: Path, text: Str) -> Text {
   claim before io.save_new(_, saved, _) { saved == text.bytes }
   claim if succeeds {
@@ -78,7 +79,7 @@ pub fn export(folder: Path, text: Str) -> Text {
 
   io.make_folders("{folder}/{subfolder(:waiting)}")
   taken = Status.all.flat_map(status => run_names(folder, status))
-  var number = taken.size
+  var number = max(taken.size, taken.filter_map(name => export_number(name)).max() else 0)
   loop {
     number += 1
     name = "order-{number}.txt"
@@ -91,6 +92,12 @@ pub fn export(folder: Path, text: Str) -> Text {
 
     return name
   }
+}
+
+// A longer number can only be in a name that she chose, such as one with a time in it.
+fn export_number(name: Str) -> u32? {
+  digits = try (try name.strip_prefix("order-")).strip_suffix(".txt")
+  u32.of(try digits.to_int())
 }
 
 // Moves a run to another subfolder, and returns its name there. That gets a number in front if the

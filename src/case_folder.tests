@@ -48,6 +48,14 @@ test "an exported order waits under a name of its own, until it gets a result" {
   expect io.read_text("case/failed/order-5.txt") == "a\npay::total\n" and runs().size == 4
 }
 
+test "an export is numbered after the earlier ones, and no other name counts as one" {
+  for name in ["order-9.txt", "order-30", "order-x.txt", "order-{Int.max_value()}.txt"] {
+    io.save("case/passed/{name}", "pay::total\n")
+  }
+
+  expect export("case", "pay::total\n") == "order-10.txt"
+}
+
 test "a run doesn't replace another that has its name" {
   io.save("case/failed/run-9", "a\npay::total\n")
   expect set_status("case", "run-9", :passed, :failed) == "2-run-9"

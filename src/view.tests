@@ -228,6 +228,20 @@ test "an order that was exported while the screen was out of date still gets its
   expect io.read_text("case/passed/order-5.txt") == swapped
 }
 
+test "after a restart, the latest export gets the result, even if she has deleted old runs" {
+  io.save("case/passed/sunday", swapped)
+  var screen = open()
+  screen.press("e")
+  io.remove("case/passed/sunday")
+  io.remove("case/passed/tuesday")
+  screen.press(down + "]e")
+
+  screen = open()
+  screen.press("rp")
+  expect io.list_names("case/waiting") == ["order-4.txt"]
+  expect io.read_text("case/passed/order-5.txt") == swapped
+}
+
 test "while she's asked for a result, no key changes which run it goes to" {
   var screen = open()
   screen.press("e" + down + "]er")
