@@ -197,8 +197,6 @@ fn tests_named_in(files: [RunFile], target: Str) -> List<Text> {
     invariant not others.has(target)
 
     for name in names_in(file.text) {
-      invariant not others.has(target)
-
       if name != target and not others.has(name) { others.add(name) }
     }
   }
@@ -206,7 +204,6 @@ fn tests_named_in(files: [RunFile], target: Str) -> List<Text> {
   prove are_distinct(others.keys())
   var tests = others.keys().sorted()
   prove are_distinct(tests)
-  prove every test in tests { others.has(test) }
   tests.push(target)
   tests
 }

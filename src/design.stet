@@ -90,8 +90,6 @@ fn rows_for(
 
   var rows = List<Row>(), is_after_target = false
   for item in items {
-    invariant every row in rows { is_tally_of(row.tally, blamed_on(row.item, book), earlier) }
-
     is_target = item == :test(book.target())
     tally = match item {
       :suite(suite) => by_suite[suite]

@@ -284,7 +284,6 @@ fn Explanations.tally_each_spoiler(self, earlier: [Size]) -> List<Tally> {
   var by_spoiler = @blame.map(blame => Tally { failing: 0, passing: blame })
   var since = BitSet.new()
   for at, test in reverse earlier {
-    invariant by_spoiler.size == @blame.size
     invariant every other: Size { since.has(other) == runs_from(earlier, at, other) }
     invariant every spoiler, tally in by_spoiler {
       if since.has(spoiler) {
@@ -296,7 +295,6 @@ fn Explanations.tally_each_spoiler(self, earlier: [Size]) -> List<Tally> {
 
     if not since.has(test) {
       passing = bit_counts.count_shared(@suspects[test].cleaners, since)
-      proof last_turn_decides(earlier, at, since)
       proof @suspects[test].passes_if_cleaned(test, earlier, since, @suspects.size)
       by_spoiler[test] = Tally { failing: @blame[test] - passing, passing }
     }

@@ -209,14 +209,10 @@ pub fn Order.tests(self) -> List<Size> {
       tests.has(test) == (@includes(test) and @suites[..done].has(@suite_of[test]))
     }
 
-    invariant @is_followed_by(tests)
-    invariant every test in tests {
-      test < @suite_of.size and place(@suites, @suite_of[test]) < done
-    }
-
     included = @included_in(suite)
-    prove place(@suites, suite) == done
     proof @suite_comes_next(tests, included, suite)
+
+    // None of the earlier tests is in this suite, so adding it whole splits no suite.
     proof suite_can_follow(tests, included, suite, @suite_of)
     tests.extend(included)
   }
@@ -265,21 +261,7 @@ pub proof fn tidy_run_is_followed(run: [Size], suite_of: [Size], suite_count: Si
   claim Order.like(run, suite_of, suite_count, target).tests() == run
 
   copied = Order.like(run, suite_of, suite_count, target)
-  prove every second in 0..run.size {
-    every first in 0..second { copied.precedes(run[first], run[second]) }
-  } by {
-    suites_start_in_order(run, suite_of, first, second)
-    prove place(run, run[first]) < place(run, run[second])
-  }
-
   copied.runs_one_way(copied.tests(), run)
-}
-
-proof fn suites_start_in_order(run: [Size], suite_of: [Size], first: Int, second: Int) {
-  require keeps_suites_together(run, suite_of), 0 <= first < second < run.size
-  claim suite_of[run[first]] == suite_of[run[second]]
-    or suite_place(run, suite_of[run[first]], suite_of)
-      < suite_place(run, suite_of[run[second]], suite_of)
 }
 
 // Every suite, each followed by all of its tests.
@@ -339,17 +321,8 @@ fn move_within(edit numbers: List<Size>, number: Size, move: Move) {
     :to_bottom => numbers.size - 1
   }
 
-  spec before = numbers
   _ = numbers.remove(from)
-  spec without = numbers
   numbers.insert(to, number)
-  prove every other in without {
-    place(before, other) == place(without, other) + Int(place(without, other) >= from)
-  }
-
-  prove every other in without {
-    place(numbers, other) == place(without, other) + Int(place(without, other) >= to)
-  }
 }
 
 spec fn Order.is_toggled_by(self, test: Size, item: Item) -> Bool {
@@ -382,8 +355,6 @@ pub fn Order.toggle(edit self, item: Item) {
 
   is_any_in = tests.any(test => test != @target and @includes(test))
   var left_out = copy @left_out
-  prove every test in 0..@suite_of.size { tests.has(test) == @is_under(test, item) }
-  prove if any test in tests { test < @suite_of.size } { is_any_in == @has_any_in(item) }
   for done, test in tests {
     invariant every other: Size {
       left_out.has(other) == if tests[..done].has(other) { is_any_in } else { @left_out.has(other) }

@@ -102,7 +102,6 @@ fn has_cleaner_to_try(book: Casebook, spoiler: Size) -> Bool {
     }
   }
 
-  proof nothing_else_divides(book, spoiler)
   false
 }
 

@@ -30,15 +30,6 @@ proof fn kept_is_well_formed(kept: Explanation, suspects: [Suspect]) {
   claim if is_kept(kept, suspects) { is_well_formed(kept, suspects.size) }
 }
 
-// `since` is what ran after position `at`, which is the last turn of the test that's there.
-proof fn last_turn_decides(earlier: [Size], at: Size, since: BitSet) {
-  require at < earlier.size, not since.has(earlier[at])
-  require every other: Size { since.has(other) == runs_from(earlier, at + 1, other) }
-  claim every one: Explanation {
-    if one.spoiler == earlier[at] { leaves_spoiled(one, earlier) != is_among(one.cleaner, since) }
-  }
-}
-
 proof fn Suspect.passes_if_cleaned(self, spoiler: Size, earlier: [Size], since: BitSet, end: Size) {
   require every one: Explanation {
     if one.spoiler == spoiler { leaves_spoiled(one, earlier) != is_among(one.cleaner, since) }

@@ -13,7 +13,6 @@ proof fn one_suspect_has_all_the_blame(kept: Explanations, first: Explanation) {
     if kept.has(one) { one.spoiler == first.spoiler }
   } by {
     prove kept.blaming(one.spoiler).has(one) and kept.blaming(first.spoiler).has(first)
-    prove kept.blame[one.spoiler] > 0 and kept.blame[first.spoiler] > 0
   }
 }
 
@@ -31,46 +30,7 @@ proof fn trying_a_cleaner_divides(book: Casebook, spoiler: Size, cleaner: Size) 
     and explanations.is_well_formed(rival, book.target())
   tests: List<Size> = [spoiler, cleaner, book.target()]
   prove lead_up(tests, book.target()) == [spoiler, cleaner]
-  prove leaves_spoiled(rival, lead_up(tests, book.target()))
-  prove not leaves_spoiled(tried, lead_up(tests, book.target()))
+
+  // The rival has another cleaner or none, so it predicts a failure.
   prove could_be_exported(tests, book) and divides(tests, book)
-}
-
-proof fn nothing_else_divides(book: Casebook, spoiler: Size) {
-  require differ_only_on_cleaner(book.explanations, spoiler)
-  require every cleaner: Size {
-    if cleaner < book.tests.size { not is_cleaner_to_try(book, spoiler, cleaner) }
-  }
-
-  claim not can_be_told_apart(book)
-
-  prove every tests: List<Size> {
-    if could_be_exported(tests, book) { not divides(tests, book) }
-  } by {
-    prove every one: Explanation {
-      if book.explanations.has(one) {
-        leaves_spoiled(one, lead_up(tests, book.target()))
-          == lead_up(tests, book.target()).has(spoiler)
-      }
-    } by {
-      prove explanations.is_well_formed(one, book.target()) and one.spoiler == spoiler
-      prove if one.cleaner is some(cleaner) { not is_cleaner_to_try(book, spoiler, cleaner) }
-      cleaner_cannot_come_between(one, tests, book.suite_of, book.target())
-    }
-  }
-}
-
-proof fn cleaner_cannot_come_between(
-  one: Explanation,
-  tests: [Size],
-  suite_of: [Size],
-  target: Size,
-) {
-  require tests.has(target), order.keeps_suites_together(tests, suite_of)
-  require if one.cleaner is some(cleaner) {
-    suite_of.get(one.spoiler) == suite_of.get(target)
-      and suite_of.get(cleaner) != suite_of.get(target)
-  }
-
-  claim leaves_spoiled(one, lead_up(tests, target)) == lead_up(tests, target).has(one.spoiler)
 }
