@@ -195,6 +195,12 @@ test "an old result can only be changed from the list of runs" {
   expect screen.press("rp").contains("Explanations: 9 before, 6 now.")
 }
 
+test "entering the result that a run already has leaves its file alone" {
+  var screen = open()
+  expect screen.press("\tr").contains("case/failed/monday?")
+  expect not screen.press("f").contains("What did") and io.list_names("case/failed") == ["monday"]
+}
+
 test "entering the other result for a known order is announced, and can be taken back" {
   var screen = open()
   expect screen.press("erp")
@@ -307,6 +313,18 @@ fn has_suites_together(file_text: Str) -> Bool {
   suites.size == Set.of(suites.map(suite => Text(suite))).size
 }
 
+// The names in these rows of the list, without those that are crossed out.
+fn Screen.listed_names(self, is_wanted: fn(Row) -> Bool) -> Text {
+  var listed = List<Text>()
+  for row in @app.design.rows {
+    if is_wanted(row) and row.item is :test(test) and @app.design.order.includes(test) {
+      listed.push(@app.book.tests[test])
+    }
+  }
+
+  listed.join(" ")
+}
+
 // Each is an experiment's keys, as positions in a list of those that change or move in the order.
 type Experiments = List<List<u8>> where it.size <= 5
 
@@ -322,6 +340,8 @@ test "any investigation keeps the true explanation, and goes as the division sai
     [name] = io.list_names("case/waiting") else panic("one order should be waiting")
     exported = io.read_text("case/waiting/{name}")
     expect has_suites_together(exported)
+    expect exported.lines().join(" ") == screen.listed_names(_ => true)
+    expect screen.listed_names(row => not row.is_after_target).ends_with("pay::total")
 
     result = true_result(exported)
     screen.press("]r{result}")
