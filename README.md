@@ -38,21 +38,43 @@ memory grow with the square of the number of tests: 50,000 take about 5 seconds 
 
 ## What's proved
 
-- The explanations that are kept are exactly those that none of the runs contradicts.
-- What one explanation predicts for an order follows the same rule: the target fails if the spoiler
-  has run, and the cleaner hasn't run since.
-- Two runs are found to conflict if, and only if, there are two with the same order up to the target
-  and different results. Then, and only then, the verdict is that order alone can't explain it.
-- However an order is rearranged, it keeps each suite's tests together, has the target, and has
-  every test that isn't left out just once. Moving a test or a suite leaves none out.
-- The program has no way to replace or remove a run. It only reads, makes folders, creates new
-  files and renames to names that are free.
+Each proof is about the runs as they were last loaded, and about calls that finish. That the program
+doesn't crash is only tested.
 
-## What's only tested
+- **Runs.** Each file that's read becomes one run, with its status and its tests in order. They're
+  accepted if, and only if, each has the target just once. Listing the folder, splitting a file into
+  names and finding the suite in a name are only tested.
+- **Explanations.** Those that are kept are exactly those that no passed or failed run contradicts.
+  Only what ran before the target counts, and a run that's waiting or set aside discards nothing.
+  Each predicts that the target fails if the spoiler has run, and the cleaner hasn't run since.
+- **Counts.** The list has every kept explanation once. Their number is right, and so is how they
+  divide, in total and for each test and suite. Neither the division nor the verdict is ever left
+  over from an earlier order or load.
+- **What a result leaves.** If your order is added to the same runs and tests with a result, just the
+  explanations that predicted it are left, and there are as many as the division said. That the
+  exported file reads back as that order is only tested.
+- **The verdict.** It's that order alone can't explain the failure if, and only if, two runs have the
+  same order up to the target and different results, and it names two that do. Otherwise, once a run
+  has failed:
+  - It's "One explanation is left" just when one is, and it gives that one.
+  - It's "No order that keeps suites together can tell them apart" just when several are left, they
+    blame one test, and they agree on every such order, even one that leaves tests out.
+- **Orders.** However an order is rearranged, it keeps each suite's tests together, has the target,
+  and has every test that isn't left out just once.
+  - A copy of a run has just that run's tests. If the run keeps suites together and repeats no test,
+    the copy is exact.
+  - Leaving a test or a suite out, or putting it back, affects no other test, and moves none.
+  - A move leaves no test out, and the other tests keep their order. Where it lands is only tested.
+- **Exports and results.** An export saves the names of that order's tests, one on each line. A
+  result moves only the file of the run that you're asked about, to the subfolder for your answer.
+  Which run you're asked about is only tested.
+- **No run is lost.** The compiler checks that the program has no way to replace or remove one. It
+  only reads, makes folders, creates new files and renames to names that are free.
 
-The proofs are about numbered tests and runs. Turning files into those, finding a test's suite from
-its name, and writing an order back as names are only tested. So are:
+## What else is only tested
 
-- The counts, the list of explanations and the division, against a plain model.
-- The screen and its keys, and that a result goes to the order that was exported.
+- The screen: its words, the order of its rows, that each number is drawn in its place, and which
+  key does what.
+- Undoing a change, and keeping your order through a reload.
 - A full disk, a power cut, and two copies of the program on one folder.
+- That a case of 10,000 tests works. The times and sizes above were measured by hand.
