@@ -248,6 +248,18 @@ test "after a restart, the latest export gets the result, even if she has delete
   expect io.read_text("case/passed/order-5.txt") == swapped
 }
 
+test "after a restart, the export gets the result, and not a plan that she left waiting" {
+  io.make_folders("case/waiting")
+  io.save("case/waiting/plan", "cart::drop\npay::total\n")
+  var screen = open()
+  screen.press("]e")
+
+  screen = open()
+  screen.press("rp")
+  expect io.list_names("case/waiting") == ["plan"]
+  expect io.read_text("case/passed/order-4.txt") == "pay::total\ncart::drop\n"
+}
+
 test "while she's asked for a result, no key changes which run it goes to" {
   var screen = open()
   screen.press("e" + down + "]er")
