@@ -5,6 +5,7 @@ import ./samples { disk_with }
 const down = "\x1b[B"
 const right = "\x1b[C"
 const left = "\x1b[D"
+const end_key = "\x1b[F"
 const back_tab = "\x1b[Z"
 const escape = "\x1b"
 const shift_down = "\x1b[1;2B"
@@ -258,6 +259,32 @@ test "after a restart, the export gets the result, and not a plan that she left 
   screen.press("rp")
   expect io.list_names("case/waiting") == ["plan"]
   expect io.read_text("case/passed/order-4.txt") == "pay::total\ncart::drop\n"
+}
+
+// A name that she gave a file, which may look much like an export's.
+data OwnName { start: u8, digits: [u8; 3], digit_count: u8, end: u8 }
+
+fn OwnName.spelled(self) -> Text {
+  starts: List<Str> = ["order-", "order-0", "order-+", "2-order-", "order", "a", "plan"]
+  ends: List<Str> = [".txt", ".txt~", " copy.txt", ""]
+  number = @digits.first_items(@digit_count % 4).map(digit => "{digit % 10}").join("")
+  "{starts[@start % starts.size]}{number}{ends[@end % ends.size]}"
+}
+
+test "whatever else is waiting, the latest export gets the result" (own_names: [OwnName; 3]) {
+  io.make_folders("case/waiting")
+  for name in own_names { io.save("case/waiting/{name.spelled()}", "pay::total\n") }
+
+  var screen = open()
+  screen.press("e{right} e")
+  exported = screen.app.book.file_text(screen.app.design.tests)
+  expect exported == "pay::total\ncart::add\ncart::drop\n"
+  if each(false, true) { screen = open() }
+
+  // The last of these leaves tuesday selected, which isn't waiting.
+  screen.press(each("", "l", "\t{end_key}{back_tab}") + "rp")
+  entered = io.list_names("case/passed").filter(name => name != "tuesday")
+  expect entered.map(name => io.read_text("case/passed/{name}")) == [exported]
 }
 
 test "while she's asked for a result, no key changes which run it goes to" {
