@@ -35,11 +35,14 @@
 - A recorded run needn't keep suites together. When its order is copied, each suite goes where its
   first test ran, and the tests that it lacks are left out.
 - Suites don't nest, and the tests whose names have no suite make up one suite.
-- The first order is that of the last waiting run by name, or else the last failed one, or else the
-  last of any kind. An order that hasn't been exported isn't kept after quitting.
+- The *latest waiting run* is the waiting export with the highest number, or if there's none, the
+  last waiting run by name. Any file that's named like `order-7.txt` counts as an export.
+- The first order is that of the latest waiting run, or else the last failed one by name, or else
+  the last of any kind. An order that hasn't been exported isn't kept after quitting.
 - Each export is a new file, even for an order that's been exported before. Its number is higher
   than that of any other export in the folder.
-- `r` asks about the order that was exported last, unless another waiting run has been selected.
+- `r` asks about the selected run if it's waiting, or else about the latest waiting run. Exporting
+  an order selects it. In the list of runs, `r` always asks about the selected one.
 - If a run's file can't be read, the program doesn't start. If that happens on a reload, it keeps
   showing what it had, says so, and takes no result until the folder loads again.
 - If the spoiler is in the target's suite, a cleaner from another suite can't be put between them.

@@ -43,7 +43,7 @@ pub fn App.open(folder: Path) -> App {
 
 // She most likely wants to carry on from her last export, or else to vary a failure.
 fn starting_run(book: Casebook) -> Size {
-  book.runs.find_last_where(run => run.status is :waiting)
+  case_folder.latest_waiting(book.runs)
     else book.runs.find_last_where(run => run.status is :failed)
     else book.runs.size - 1
 }
@@ -142,7 +142,7 @@ pub fn App.export(edit self) {
   @notice = Notice { text: "Exported {path}. Run it, and press r to enter its result." }
 }
 
-// Asks about the selected run if it's waiting, or else about the last run that is. Only with
+// Asks about the selected run if it's waiting, or else about the latest one that is. Only with
 // `may_correct` does it ask about a run that already has a result.
 pub fn App.ask_for_result(edit self, may_correct: Bool) {
   // A list that's out of date may lack the order that she has just exported.
@@ -151,7 +151,7 @@ pub fn App.ask_for_result(edit self, may_correct: Bool) {
   @asked_run = if may_correct or @book.runs[@run_cursor].status is :waiting {
     @run_cursor
   } else {
-    @book.runs.find_last_where(run => run.status is :waiting)
+    case_folder.latest_waiting(@book.runs)
   }
 
   if @asked_run is none {

@@ -2,7 +2,7 @@
 // for its status. So exporting is one new file, entering a result is one rename, and no run's file
 // is ever rewritten.
 import io
-import ./casebook { BadRun, Casebook, RunFile, Status }
+import ./casebook { BadRun, Casebook, Run, RunFile, Status }
 import ./names
 
 // What went wrong, in words for the user.
@@ -70,7 +70,7 @@ fn run_names(folder: Path, status: Status) -> List<Text> {
 }
 
 // Saves an order as a waiting run, and returns its name, which no other run has. Its number is
-// above those of earlier exports, since a restart takes the last waiting name to be the latest.
+// above those of earlier exports, which is how `latest_waiting` knows it.
 pub fn export(folder: Path, text: Str) -> Text {
   claim before io.save_new(_, saved, _) { saved == text.bytes }
   claim if succeeds {
@@ -92,6 +92,13 @@ pub fn export(folder: Path, text: Str) -> Text {
 
     return name
   }
+}
+
+// Returns the position of the latest export that's waiting, or else of the last run that is.
+pub fn latest_waiting(runs: [Run]) -> Size? {
+  positions = List.filled_by(runs.size, at => Size(at))
+  waiting = positions.filter(at => runs[at].status is :waiting)
+  waiting.max_by(at => (export_number(runs[at].name) else 0, at))
 }
 
 // A longer number can only be in a name that she chose, such as one with a time in it.

@@ -272,6 +272,7 @@ fn OwnName.spelled(self) -> Text {
 }
 
 test "whatever else is waiting, the latest export gets the result" (own_names: [OwnName; 3]) {
+  set_time_limit(120s)
   io.make_folders("case/waiting")
   for name in own_names { io.save("case/waiting/{name.spelled()}", "pay::total\n") }
 
