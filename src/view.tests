@@ -136,6 +136,14 @@ test "reloading takes in new runs and tests, and keeps the order" {
   expect screen.order() == "drop add new total tax"
 }
 
+test "a suite that's left out keeps its place when a reload brings a new test" {
+  var screen = open()
+  screen.press(" ")
+  io.save("case/failed/wednesday", "auth::login\ncart::drop\npay::total\n")
+  screen.press("ln ")
+  expect screen.order() == "drop new total tax"
+}
+
 test "reloading copes with a run that's gone, and with another target" {
   var screen = open()
   screen.press("t")
