@@ -373,16 +373,21 @@ fn Screen.listed_names(self, is_wanted: fn(Row) -> Bool) -> Text {
   listed.join(" ")
 }
 
-// Each is an experiment's keys, as positions in a list of those that change or move in the order.
+// Each choice picks a key that changes the order, or moves in it.
+fn arranging_keys(choices: [u8]) -> Text {
+  keys: List<Str> = ["[", "]", "\{", "}", " ", "u", "n", "t", down, left, right, "\t\r"]
+  choices.first_items(12).map(choice => keys[choice % keys.size]).join("")
+}
+
+// Each is an experiment's choices of keys.
 type Experiments = List<List<u8>> where it.size <= 5
 
 test "any investigation keeps the true explanation, and goes as the division said" (
   experiments: Experiments,
 ) {
-  keys: List<Str> = ["[", "]", "\{", "}", " ", "u", "n", "t", down, left, right, "\t\r"]
   var screen = open()
   for choices in experiments {
-    for choice in choices.first_items(12) { screen.press(keys[choice % keys.size]) }
+    screen.press(arranging_keys(choices))
     shown = screen.app.design.total
     screen.press("e")
     [name] = io.list_names("case/waiting") else panic("one order should be waiting")
@@ -398,6 +403,39 @@ test "any investigation keeps the true explanation, and goes as the division sai
     expect book.tests[..2] == ["cart::add", "cart::drop"]
     expect book.explanations.has(Explanation { spoiler: 1, cleaner: 0 })
   }
+}
+
+// Every row of the list by name, with marks for the selected one and those that are left out.
+fn Screen.listing(self) -> List<Text> {
+  @app.design.rows.map(row => {
+    mark = if row.item == @app.selected() { " <" } else { "" }
+    match row.item {
+      :suite(suite) => "{@app.book.suites[suite]}{mark}"
+      :test(test) if @app.design.order.includes(test) => "{@app.book.tests[test]}{mark}"
+      :test(test) => "{@app.book.tests[test]} ×{mark}"
+    }
+  })
+}
+
+test "tests that come and go change no other row, nor the selection or the undo" (
+  choices: List<u8>,
+) {
+  set_time_limit(120s)
+  var screen = open(), undisturbed = open()
+  screen.press(arranging_keys(choices))
+  undisturbed.press(arranging_keys(choices))
+
+  io.save("case/passed/guests", "a_guest::a\ncart::a_guest\npay::guest\npay::total\n")
+  for keys in ["l", "u"] {
+    screen.press(keys)
+    undisturbed.press(keys.replace("l", ""))
+    expect screen.listing().filter(row => not row.contains("guest")) == undisturbed.listing()
+    expect screen.order() == undisturbed.order() and screen.listing().has("pay::guest ×")
+  }
+
+  io.remove("case/passed/guests")
+  screen.press("l")
+  expect screen.listing() == undisturbed.listing()
 }
 
 test "no keys or clicks crash it or lose a run" (choices: List<u8>) {
