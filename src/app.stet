@@ -207,11 +207,11 @@ pub fn App.reload(edit self) {
     return
   }
 
-  if book.tests == @book.tests {
-    @design = Frozen.of(Design.new(book, copy @design.order))
-  } else {
-    @design = Frozen.of(Design.new(book, order_like(book, @renumbered_tests(book))))
-    (@cursor, @previous) = (0, none)
+  item = renumbered_item(@selected(), @book.value, book)
+  @design = Frozen.of(Design.new(book, renumbered_order(@design.order, @book.value, book)))
+  @cursor = if item is some(kept) { @design.row_of(kept) } else { 0 }
+  if @previous is some(arranged) {
+    @previous = Frozen.of(renumbered_order(arranged.value, @book.value, book))
   }
 
   selected = @book.runs[@run_cursor]
@@ -223,11 +223,29 @@ pub fn App.reload(edit self) {
   @book = Frozen.of(book)
 }
 
-// Returns the designed order in another casebook's numbers, without the tests that it lacks.
-fn App.renumbered_tests(self, book: Casebook) -> List<Size> {
-  numbers = casebook.numbered(book.tests)
-  var tests =
-    @design.tests.filter_map(test => numbers.get(@book.tests[test]).map(number => Size(number)))
-  tests.push_unique(book.target())
-  tests
+fn renumbered_item(item: Item, from: Casebook, to: Casebook) -> Item? {
+  match item {
+    :suite(suite) => :suite(try to.suites.find(from.suites[suite]))
+    :test(test) => :test(try to.tests.find(from.tests[test]))
+  }
+}
+
+// The tests that both casebooks have keep their places, even those that are left out. A new test is
+// left out, unless it's the target.
+fn renumbered_order(arranged: Order, from: Casebook, to: Casebook) -> Order {
+  claim is_order_for(to, result)
+
+  numbers = casebook.numbered(to.tests)
+  var listed = List<Size>(), left_out = List<Size>()
+  for item in arranged.items() {
+    if item is :test(test) and numbers.get(from.tests[test]) is some(number) {
+      listed.push(number)
+      if not arranged.includes(test) { left_out.push(number) }
+    }
+  }
+
+  listed.push_unique(to.target())
+  var renumbered = order_like(to, listed)
+  for test in left_out { renumbered.toggle(:test(test)) }
+  renumbered
 }
