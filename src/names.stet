@@ -43,6 +43,7 @@ pub fn sort_key(name: Str) -> List<Int> {
 expect split("tests/test_cart.py::Totals::test_add") == ("tests/test_cart.py::Totals", "test_add")
 expect split("com.shop.CartTest#add") == ("com.shop.CartTest", "add")
 expect split("com.shop.CartTest.add[1.5]") == ("com.shop.CartTest", "add[1.5]")
+expect split("Parser.rejects[1) + 2.5]") == ("Parser", "rejects[1) + 2.5]")
 expect split("cart.py::test_host[::1]") == ("cart.py", "test_host[::1]")
 expect split("app/[id]/café.test.js > bug #12 in 1.5").0 == "app/[id]/café.test.js"
 expect split("TestCart/empty") == ("TestCart", "empty")
