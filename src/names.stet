@@ -49,4 +49,14 @@ expect split("app/[id]/café.test.js > bug #12 in 1.5").0 == "app/[id]/café.tes
 expect split("TestCart/empty") == ("TestCart", "empty")
 expect split("smoke") == ("", "smoke")
 
+test "no parameters change a test's suite" (choices: List<u8>) {
+  (open, close, others) = each(("[", "]", "( )"), ("(", ")", "[ ]"))
+  pieces = suite_separators + others.words().map(word => Text(word)) + ["x", "{open}.{close}"]
+  parameters = choices.map(choice => pieces[choice % pieces.size]).join("")
+  for separator in suite_separators {
+    rest = "add{open}{parameters}{close}"
+    expect split("Cart{separator}{rest}") == ("Cart", rest[..])
+  }
+}
+
 expect sort_key("run-2.txt") < sort_key("run-10.txt") < sort_key("run-11.txt") < sort_key("s")
