@@ -17,11 +17,21 @@ pub fn split(name: Str) -> (Str, Str) {
 // Brackets hold a test's parameters, as in `Cart.add[1.5]`, and those may contain anything.
 fn find_last_outside_brackets(name: Str, separator: Str) -> Size? {
   var depth = 0, found: Size? = none
+  var before_bracket = List<Size?>(), before_parenthesis = List<Size?>()
   for at, byte in name.bytes {
     match byte {
       '[' | '(' => depth += 1
       ']' | ')' if depth > 0 => depth -= 1
       _ if depth == 0 and name.bytes[at..].starts_with(separator) => found = at
+      else => {}
+    }
+
+    // `[0, 1)` may be whole, or the start of `[0, 1) + 2.5]`. Only a later bracket shows which.
+    match byte {
+      '[' => before_bracket.push(found)
+      '(' => before_parenthesis.push(found)
+      ']' => if before_bracket.pop() is some(earlier) { found = earlier }
+      ')' => if before_parenthesis.pop() is some(earlier) { found = earlier }
       else => {}
     }
   }
@@ -46,6 +56,8 @@ expect split("com.shop.CartTest.add[1.5]") == ("com.shop.CartTest", "add[1.5]")
 expect split("Parser.rejects[1) + 2.5]") == ("Parser", "rejects[1) + 2.5]")
 expect split("cart.py::test_host[::1]") == ("cart.py", "test_host[::1]")
 expect split("app/[id]/café.test.js > bug #12 in 1.5").0 == "app/[id]/café.test.js"
+expect split("range [0, 1) > has [0.5]") == ("range [0, 1)", "has [0.5]")
+expect split("add() > 1) is empty") == ("add()", "1) is empty")
 expect split("TestCart/empty") == ("TestCart", "empty")
 expect split("smoke") == ("", "smoke")
 
