@@ -97,3 +97,10 @@ test "after a power cut, an order is whole or absent, and no run is lost" {
     expect runs().count(((_, status)) => status == :failed) == 1 + added.size
   }
 }
+
+test "a power cut while a result is corrected doesn't make a run conflict with itself" {
+  Disk.power_loss_after = each(0..16)
+  _ = set_status("case", "run-9", :passed, :failed) catch _ {}
+  Disk.restart(each(0..10))
+  expect load("case").conflict is none
+}
