@@ -104,3 +104,24 @@ test "a power cut while a result is corrected doesn't make a run conflict with i
   Disk.restart(each(0..10))
   expect load("case").conflict is none
 }
+
+test "however a move is cut short, the run is kept, with at most one of the results that she gave" {
+  from = each(Status.all)
+  to = each(Status.all.filter(status => status != from))
+  text = "a\npay::total\n"
+  io.make_folders("case/{subfolder(from)}")
+  io.save(path_of("case", from, "moved"), text)
+
+  // Without that kind of rename, as on NFS, a move is a link and then a removal.
+  Disk.supports_new_renames = each(true, false)
+  Disk.power_loss_after = each(0..24)
+  is_done = (set_status("case", "moved", from, to) == "moved") catch _ { false }
+  Disk.restart(each(0..4))
+
+  book = load("case")
+  copies = book.runs.filter(run => run.name == "moved")
+  expect not copies.is_empty() and copies.all(run => book.file_text(run.tests) == text)
+  results = copies.map(run => run.status).filter(status => status is :passed | :failed)
+  expect results.is_empty() or results == [from] or results == [to]
+  if is_done { expect copies.map(run => run.status) == [to] }
+}
