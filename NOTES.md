@@ -26,7 +26,8 @@
 - If a run is moved to a subfolder where its name is taken, it gets a number in front, as in
   `2-monday.txt`.
 - A power cut while a result is being entered can leave the run under both its old status and its
-  new one. Entering the result again settles it.
+  new one, but never as both passed and failed. A correction from one of those to the other goes by
+  way of `set-aside/`, and may be left there if it's cut short. Entering the result again settles it.
 - Blank lines, spaces around a name and hidden files are ignored.
 - Only a test that some run names can be a spoiler or a cleaner, so "One explanation is left" means
   among those. Runs that are waiting or set aside still add their tests to the list.

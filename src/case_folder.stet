@@ -1,6 +1,6 @@
 // A case on disk. target.txt names the test that fails, and each run is a file in the subfolder
-// for its status. So exporting is one new file, entering a result is one rename, and no run's file
-// is ever rewritten.
+// for its status. So exporting makes a new file, entering a result renames it, and no run's file is
+// ever rewritten.
 import io
 import ./casebook { BadRun, Casebook, Run, RunFile, Status }
 import ./names
@@ -110,7 +110,31 @@ fn export_number(name: Str) -> u32? {
 // Moves a run to another subfolder, and returns its name there. That gets a number in front if the
 // name is taken, by another run or by the copy that a power cut during this move can leave.
 pub fn set_status(folder: Path, name: Str, from: Status, to: Status) -> Text {
-  claim before io.rename_new(moved, _, _) { moved == path_of(folder, from, name) }
+  claim never uses files except [move_run]
+  claim before move_run(_, moved, _, _) {
+    moved == path_of(folder, from, name)
+      or any move_run(case, _, status, _) returned parked { moved == path_of(case, status, parked) }
+  }
+
+  claim if succeeds {
+    any move_run(case, _, status, _) returned filed {
+      case == folder and status == to and filed == result
+    }
+  }
+
+  var path = path_of(folder, from, name)
+
+  // A move that's cut short can leave the file at both ends. So a correction goes by way of
+  // set-aside, where a run counts for nothing, and can't end up as both a pass and a failure.
+  if from.outcome is not none and to.outcome is not none {
+    path = path_of(folder, :set_aside, move_run(folder, path, :set_aside, name))
+  }
+
+  move_run(folder, path, to, name)
+}
+
+fn move_run(folder: Path, from: Path, to: Status, name: Str) -> Text {
+  claim before io.rename_new(moved, _, _) { moved == from }
   claim if succeeds {
     any io.rename_new(_, path, _) returned _ { path == path_of(folder, to, result) }
   }
@@ -120,10 +144,7 @@ pub fn set_status(folder: Path, name: Str, from: Status, to: Status) -> Text {
   loop {
     number += 1
     new_name = if number == 1 { "{name}" } else { "{number}-{name}" }
-    io.rename_new(
-      path_of(folder, from, name),
-      path_of(folder, to, new_name),
-    ) catch io.Error { reason: :exists, .. } {
+    io.rename_new(from, path_of(folder, to, new_name)) catch io.Error { reason: :exists, .. } {
       continue
     }
 

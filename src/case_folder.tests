@@ -114,8 +114,10 @@ test "however a move is cut short, the run is kept, with at most one of the resu
 
   // Without that kind of rename, as on NFS, a move is a link and then a removal.
   Disk.supports_new_renames = each(true, false)
-  Disk.power_loss_after = each(0..24)
+  steps = each(0..=24)
+  Disk.power_loss_after = steps
   is_done = (set_status("case", "moved", from, to) == "moved") catch _ { false }
+  expect is_done or steps < 24  // Otherwise the last steps were never tried.
   Disk.restart(each(0..4))
 
   book = load("case")
