@@ -325,6 +325,12 @@ test "long names that differ only in their parameters can be told apart" {
   expect screen.highlighted().starts_with("• …") and screen.highlighted().ends_with("item_[euro]")
 }
 
+test "a spoiler with a very long name doesn't hide the order" {
+  io.save("case/failed/monday", "cart::add[{"x".repeat(2000)}]\npay::total\n")
+  var screen = open()
+  expect screen.press("t").contains("▶ total")
+}
+
 test "the help fits on a small terminal, and Esc closes it" {
   var screen = open()
   text = screen.press("?")
