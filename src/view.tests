@@ -331,6 +331,30 @@ test "a spoiler with a very long name doesn't hide the order" {
   expect screen.press("t").contains("▶ total")
 }
 
+type Padding = Size where it <= 3000
+
+test "however long the names are, the verdict, the order and the question stay in sight" (
+  paddings: [Padding; 3],
+) {
+  set_time_limit(120s)
+  spoiler = "a::spoil[{"x".repeat(paddings[0])}1]"
+  cleaner = "b::clean[{"x".repeat(paddings[1])}2]"
+  target = "c::total[{"x".repeat(paddings[2])}3]"
+  io.remove_tree("case/passed")
+  io.save("case/target.txt", target)
+  io.save("case/failed/monday", "{spoiler}\n{target}\n{cleaner}\n")
+
+  var screen = open()
+  var text = screen.press(right + "]n")
+  expect text.contains("They differ on what cleans up.") and screen.highlighted().contains("1]")
+  text = screen.press("er")
+  expect text.contains("case/waiting/order-2.txt?") and text.contains("f failed")
+  expect screen.press("p").contains("cleans up.") and screen.highlighted().contains("1]")
+
+  io.save("case/passed/short", spoiler)
+  expect screen.press("l").contains("Fix that, and press l.")
+}
+
 test "the help fits on a small terminal, and Esc closes it" {
   var screen = open()
   text = screen.press("?")
