@@ -29,6 +29,7 @@
   new one, but never as both passed and failed. A correction from one of those to the other goes by
   way of `set-aside/`, and may be left there if it's cut short. Entering the result again settles it.
 - Blank lines, spaces around a name and hidden files are ignored.
+- In a sentence on the screen, a test's name of over 200 bytes has its middle cut out.
 - Only a test that some run names can be a spoiler or a cleaner, so "One explanation is left" means
   among those. Runs that are waiting or set aside still add their tests to the list.
 - A test other than the target may run twice in a recorded run, and its last turn before the target

@@ -31,9 +31,9 @@ pub fn load(folder: Path) -> Casebook {
   Casebook.new(target, files) catch BadRun(bad) {
     path = path_of(folder, bad.status, bad.name).display()
     fault = if bad.target_turns == 0 {
-      "doesn't run {target}"
+      "doesn't run {names.shortened(target)}"
     } else {
-      "runs {target} more than once"
+      "runs {names.shortened(target)} more than once"
     }
 
     fail Problem { message: "{path} {fault}" }

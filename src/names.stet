@@ -3,6 +3,9 @@
 // In order of preference, so that `tests/test_cart.py::test_add` isn't split at its dot.
 const suite_separators: List<Text> = ["::", " > ", "#", ".", "/"]
 
+// The heading and the verdict name up to three tests, and have to leave room at 80 by 24.
+const max_shown_bytes = 200
+
 // Returns a test's suite, and the rest of its name. The suite is empty if the name has none.
 pub fn split(name: Str) -> (Str, Str) {
   for separator in suite_separators {
@@ -39,6 +42,12 @@ fn find_last_outside_brackets(name: Str, separator: Str) -> Size? {
   found
 }
 
+// Cuts the middle out of a name that's too long for a sentence, as one with data in it may be.
+pub fn shortened(name: Str) -> Text {
+  if name.size <= max_shown_bytes { return name }
+  "{name.first_bytes(max_shown_bytes * 3 / 4)}…{name.last_bytes(max_shown_bytes / 4)}"
+}
+
 // A key that sorts run-2 before run-10. Each number in the name is preceded by its length.
 pub fn sort_key(name: Str) -> List<Int> {
   var key = List<Int>()
@@ -70,5 +79,8 @@ test "no parameters change a test's suite" (choices: List<u8>) {
     expect split("Cart{separator}{rest}") == ("Cart", rest[..])
   }
 }
+
+expect shortened("x".repeat(200)) == "x".repeat(200)
+expect shortened("a{"é".repeat(200)}z") == "a{"é".repeat(74)}…{"é".repeat(24)}z"
 
 expect sort_key("run-2.txt") < sort_key("run-10.txt") < sort_key("run-11.txt") < sort_key("s")

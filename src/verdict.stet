@@ -116,11 +116,11 @@ pub fn Verdict.describe(self, book: Casebook) -> Text {
     :never_failed => "No recorded run has failed yet, so there may be nothing to explain."
     :several_suspects(count) => "{count.with_commas()} tests could be the spoiler."
     :cleaner_unknown(spoiler) =>
-      "Every explanation blames {book.tests[spoiler]}. They differ on what cleans up."
-    :cleaner_out_of_reach(spoiler) => "Every explanation blames {book.tests[spoiler]}. No order that keeps suites together can tell them apart."
+      "Every explanation blames {book.short_name(spoiler)}. They differ on what cleans up."
+    :cleaner_out_of_reach(spoiler) => "Every explanation blames {book.short_name(spoiler)}. No order that keeps suites together can tell them apart."
     :solved(explanation) => {
-      cleaner = if explanation.cleaner is some(test) { book.tests[test] } else { "no test" }
-      "One explanation is left: {book.tests[explanation.spoiler]} spoils, and {cleaner} cleans up."
+      cleaner = if explanation.cleaner is some(test) { book.short_name(test) } else { "no test" }
+      "One explanation is left: {book.short_name(explanation.spoiler)} spoils, and {cleaner} cleans up."
     }
   }
 }

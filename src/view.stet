@@ -61,7 +61,7 @@ pub fn show(edit app: App) {
 }
 
 fn summary(app: App) {
-  ui.text("Why does {app.book.tests[app.book.target()]} fail?", style: Style { bold: true })
+  ui.text("Why does {app.book.short_name(app.book.target())} fail?", style: Style { bold: true })
   style = match app.verdict {
     :not_the_order(_, _) | :unexplained => Style { color: :yellow, bold: true }
     :solved(_) | :cleaner_unknown(_) | :cleaner_out_of_reach(_) => Style { color: :cyan }
@@ -247,7 +247,7 @@ fn result_dialog(edit app: App, at: Size) {
   ui.dialog("result", "Result", width: :fixed(64), gap: 1, () => {
     run = app.book.runs[at]
     path = case_folder.path_of(app.folder, run.status, run.name).display()
-    ui.text("What did {app.book.tests[app.book.target()]} do in {path}?")
+    ui.text("What did {app.book.short_name(app.book.target())} do in {path}?")
     if run.tests != app.design.tests {
       ui.text(
         "That isn't the order on the screen. The result goes to the order in the file.",
