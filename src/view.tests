@@ -126,6 +126,13 @@ test "a shuffled run is gathered when it's copied" {
   expect screen.order() == "drop add total"
 }
 
+test "she's told when a copy drops a test's second turn" {
+  io.save("case/failed/wednesday", "cart::drop\ncart::add\ncart::drop\npay::total\n")
+  var screen = open()
+  expect screen.press("\t\r").contains("order of wednesday, with only each test's first turn.")
+  expect screen.order() == "drop add total"
+}
+
 test "reloading takes in new runs and tests, and keeps the order" {
   var screen = open()
   screen.press(down + "]")
