@@ -398,6 +398,18 @@ fn has_suites_together(file_text: Str) -> Bool {
   suites.size == Set.of(suites.map(suite => Text(suite))).size
 }
 
+test "the notice names each way in which a copy differs from its run, and no other" {
+  tests = List.filled_by(each(1..=4), _ => each("cart::add", "cart::drop", "pay::tax"))
+  file_text = "{tests.join("\n")}\npay::total\n"
+  io.save("case/failed/wednesday", file_text)
+  var screen = open()
+  text = screen.press("\t\r")
+
+  first_turns = Set.of(file_text.lines().map(name => Text(name))).keys()
+  expect text.contains("first turn") == (first_turns.size < file_text.lines().size)
+  expect text.contains("gathered") != has_suites_together(first_turns.join("\n"))
+}
+
 // The names in these rows of the list, without those that are crossed out.
 fn Screen.listed_names(self, is_wanted: fn(Row) -> Bool) -> Text {
   var listed = List<Text>()
