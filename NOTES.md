@@ -35,7 +35,7 @@
 - A test other than the target may run twice in a recorded run, and its last turn before the target
   is the one that counts.
 - A recorded run needn't keep suites together. When its order is copied, each suite goes where its
-  first test ran, and the tests that it lacks are left out.
+  first test ran, a test that ran twice keeps its first turn, and the tests that it lacks are left out.
 - Suites don't nest, and the tests whose names have no suite make up one suite.
 - The *latest waiting run* is the waiting export with the highest number, or if there's none, the
   last waiting run by name. Any file that's named like `order-7.txt` counts as an export.

@@ -108,8 +108,12 @@ pub fn App.toggle(edit self) {
 pub fn App.copy_run(edit self) {
   run = copy @book.runs[@run_cursor]
   @set_order(order_like(@book.value, run.tests))
-  change = if @design.tests == run.tests { "" } else { ", with each suite's tests gathered" }
-  @notice = Notice { text: "This is the order of {run.name}{change}." }
+
+  first_turns = Set.of(run.tests).keys()
+  var text = "This is the order of {run.name}"
+  if first_turns != run.tests { text.add(", with only each test's first turn") }
+  if @design.tests != first_turns { text.add(", with each suite's tests gathered") }
+  @notice = Notice { text: "{text}." }
 }
 
 pub fn App.undo(edit self) {
