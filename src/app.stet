@@ -133,6 +133,7 @@ fn App.set_order(edit self, take arranged: Order) {
 }
 
 pub fn App.export(edit self) {
+  claim case_folder.export.calls.size == 1
   claim before case_folder.export(folder, text) {
     folder == old @folder and text == (old @book).file_text((old @design).tests)
   }
@@ -178,6 +179,11 @@ pub fn App.answer(edit self, status: Status) {
       and from == asked.status
   }
 
+  // It's never dropped, unless the run already has it.
+  claim if (old @asked_run) is some(at) and (old @book).runs.get(at) is some(asked) {
+    case_folder.set_status.calls.size == Int(asked.status != status)
+  }
+
   run = copy @book.runs[@asked_run.take() else panic("there's no question to answer")]
   if run.status == status { return }
 
@@ -206,6 +212,11 @@ fn App.show_run(edit self, name: Str, status: Status) {
 
 // Reads the folder again, and keeps the order that's being designed.
 pub fn App.reload(edit self) {
+  // Either she's told that the screen is out of date, or it shows what has just been read.
+  claim @load_problem is not none or any case_folder.load(folder) returned loaded {
+    folder == @folder and identical(@book.value, loaded)
+  }
+
   book = case_folder.load(@folder) catch problem {
     @load_problem = problem.message
     return

@@ -49,6 +49,14 @@ fn read_target(folder: Path) -> Text {
 }
 
 fn read_runs(folder: Path) -> List<RunFile> {
+  claim if succeeds {
+    every file in result {
+      any io.read_text(path, _) returned text {
+        path == path_of(folder, file.status, file.name) and text == file.text
+      }
+    }
+  }
+
   var files = List<RunFile>()
   for status in Status.all {
     for name in run_names(folder, status) {

@@ -107,6 +107,11 @@ pub fn Casebook.new(target: Str, files: [RunFile]) -> Casebook {
     }
   }
 
+  // No test is made up, to be blamed or exported.
+  claim if succeeds {
+    every test in result.tests { test == target or is_named_in(test, files) }
+  }
+
   tests = tests_named_in(files, target)
   numbers = numbered(tests)
   runs = files.map(file => read_run(file, tests, numbers))
@@ -190,9 +195,14 @@ fn without_padding(line: Str) -> Str {
   name
 }
 
+spec fn is_named_in(test: Str, files: [RunFile]) -> Bool {
+  any file in files { names_in(file.text).has(test) }
+}
+
 // A run with no result adds its tests too, so that setting one aside never loses an explanation.
 fn tests_named_in(files: [RunFile], target: Str) -> List<Text> {
   claim are_distinct(result) and result.last() == target
+  claim every test in result { test == target or is_named_in(test, files) }
 
   var others = Set<Text>()
   for file in files {

@@ -18,6 +18,7 @@ pub type Design {
   claim order.has_no_repeats(@tests) and @tests.has(@order.target)
   claim @order.runs_as(@tests)
   claim @earlier == casebook.lead_up(@tests, @order.target)
+  claim @rows.map(row => row.item) == @order.items()
 
 const no_blame = Tally { failing: 0, passing: 0 }
 
@@ -75,6 +76,7 @@ fn rows_for(
     is_tally_of(tally, book.explanations.blaming(test), earlier)
   }
 
+  claim result.map(row => row.item) == items
   claim every row in result { is_tally_of(row.tally, blamed_on(row.item, book), earlier) }
 
   var by_suite = List.filled(book.suites.size, no_blame)

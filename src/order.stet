@@ -266,10 +266,16 @@ pub proof fn tidy_run_is_followed(run: [Size], suite_of: [Size], suite_count: Si
 
 // Every suite, each followed by all of its tests.
 pub fn Order.items(self) -> List<Item> {
+  claim every test, suite in @suite_of { result.has(:test(test)) and result.has(:suite(suite)) }
+
   var items = List<Item>()
-  for suite in @suites {
+  for done, suite in @suites {
+    invariant every listed in @suites[..done] {
+      items.has(:suite(listed)) and every test in @members[listed] { items.has(:test(test)) }
+    }
+
     items.push(:suite(suite))
-    for test in @members[suite] { items.push(:test(test)) }
+    items.extend(@members[suite].map(test => Item.test(test)))
   }
 
   items
