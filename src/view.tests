@@ -231,6 +231,16 @@ test "a full disk is reported, and nothing is left waiting" {
   expect screen.press("r").contains("No order is waiting")
 }
 
+test "trying again after a result couldn't be saved doesn't give it to an older order" {
+  var screen = open()
+  screen.press("e" + down + "]er")
+  Disk.syncs_before_failure = each(0..6)
+  text = screen.press("p")
+  Disk.syncs_before_failure = none
+  if text.contains("Can't save the result") { screen.press("rp") }
+  expect io.list_names("case/waiting") == ["order-3.txt"]
+}
+
 test "no result is taken while the list of runs is out of date" {
   var screen = open()
   screen.press("e")
