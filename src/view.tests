@@ -241,6 +241,21 @@ test "trying again after a result couldn't be saved doesn't give it to an older 
   expect io.list_names("case/waiting") == ["order-3.txt"]
 }
 
+test "wherever the disk fails, trying again files her run, and no other" {
+  var screen = open()
+  is_correction = each(false, true)
+  screen.press("e" + down + "]er" + if is_correction { "f\tr" } else { "" })
+  Disk.failing_changes = [each(0..12)]
+  if each(false, true) { Fs.files["case/failed/unreadable"] = [0xff] }
+  text = screen.press("p")
+
+  Disk.failing_changes = []
+  io.remove("case/failed/unreadable")
+  if text.contains("Can't save the result") { screen.press("lrp") }
+  runs = case_folder.load("case").runs.map(run => "{run.name} {run.status.label}")
+  expect runs == ["monday failed", "order-3.txt waiting", "order-4.txt passed", "tuesday passed"]
+}
+
 test "no result is taken while the list of runs is out of date" {
   var screen = open()
   screen.press("e")
