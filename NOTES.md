@@ -45,6 +45,7 @@
   than that of any other export in the folder.
 - `r` asks about the selected run if it's waiting, or else about the latest waiting run. Exporting
   an order selects it. In the list of runs, `r` always asks about the selected one.
+- If a result can't be saved, she's asked about the same run again, wherever its file now is.
 - A reload keeps the order, the selection and the undo. Tests that are new are left out, and those
   that no run names any more are dropped.
 - If a run's file can't be read, the program doesn't start. If that happens on a reload, it keeps

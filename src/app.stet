@@ -9,6 +9,14 @@ import ./verdict { Verdict }
 // A message that stays until the next key.
 pub data Notice { text: Text, is_error: Bool = false }
 
+// What's left to do once the folder has loaded, which may not be at the first try.
+type FollowUp =
+  // Select the run that she has just exported or filed.
+  | select(name: Text, Status)
+  // Her answer for the run at this position couldn't be saved. If she were left to press r again,
+  // it might ask about another.
+  | ask_again(Size)
+
 // The state is copied for each key, so its large parts are frozen.
 pub type App {
   pub readonly folder: Path,
@@ -23,8 +31,7 @@ pub type App {
   pub readonly cursor: Size = 0,
   pub explanation_cursor: Size = 0,
   pub run_cursor: Size,
-  // The run that she has just exported or filed, until the folder has loaded and it's selected.
-  run_to_show: (Text, Status)? = none,
+  follow_up: FollowUp? = none,
   // The run whose result is being asked for.
   pub readonly asked_run: Size? = none,
   pub notice: Notice? = none,
@@ -184,10 +191,12 @@ pub fn App.answer(edit self, status: Status) {
     case_folder.set_status.calls.size == Int(asked.status != status)
   }
 
-  run = copy @book.runs[@asked_run.take() else panic("there's no question to answer")]
+  asked_at = @asked_run.take() else panic("there's no question to answer")
+  run = copy @book.runs[asked_at]
   if run.status == status { return }
 
   name = case_folder.set_status(@folder, run.name, run.status, status) catch e {
+    @follow_up = :ask_again(asked_at)
     return @report_failure("Can't save the result: {e.unquoted()}")
   }
 
@@ -206,7 +215,7 @@ fn App.report_failure(edit self, text: Str) {
 }
 
 fn App.show_run(edit self, name: Str, status: Status) {
-  @run_to_show = (name, status)
+  @follow_up = :select(name, status)
   @reload()
 }
 
@@ -230,12 +239,29 @@ pub fn App.reload(edit self) {
   }
 
   selected = @book.runs[@run_cursor]
-  (name, status) = @run_to_show.take() else (selected.name, selected.status)
-  @run_cursor = book.find_run(name, status) else starting_run(book)
+  found = match @follow_up.take() {
+    none => book.find_run(selected.name, selected.status)
+    some(:select(name, status)) => book.find_run(name, status)
+    some(:ask_again(at)) => {
+      @asked_run = renumbered_run(at, @book.value, book)
+      @asked_run
+    }
+  }
+
+  @run_cursor = found else starting_run(book)
   @explanation_cursor = 0
   @load_problem = none
   @verdict = verdict.of(book)
   @book = Frozen.of(book)
+}
+
+// A run that's no longer in its place may have been moved, and given a number in front.
+fn renumbered_run(at: Size, from: Casebook, to: Casebook) -> Size? {
+  run = from.runs[at]
+  to.find_run(run.name, run.status) else to.runs.find_where(other => {
+    (other.name == run.name or other.name.cut('-').1 == run.name[..])
+      and from.find_run(other.name, other.status) is none
+  })
 }
 
 fn renumbered_item(item: Item, from: Casebook, to: Casebook) -> Item? {
