@@ -9,6 +9,16 @@
   *target*), since what runs after it can't have changed its result.
 - **What does a run look like on disk?** SPEC.md names no test runner, so a run is a text file with
   one test's name on each line. Reports such as JUnit XML have to be turned into that first.
+- **Should she be able to say what a suite is?** It's guessed from each name, by README.md's rule.
+  That's wrong for a title with a separator in it, such as Go's `TestCart/v1.5` or
+  `cart > uses std::vector`, and can be for a parameter with a stray `]`. Such a test gets a suite of
+  its own, so an export can part it from its real one. The alternative is a separator for each case.
+- **Do suites nest?** Here they don't. With pytest, each class is a suite apart from its file, so an
+  export can split a file, and a copied run gathers a file's plain functions ahead of or behind its
+  classes. The alternative is to keep every level together.
+- **Is an editor's backup a run?** Here every file that isn't hidden is, so `failed/monday.txt~` goes
+  on discarding explanations after she has corrected `monday.txt`. It's in the list of runs, and can
+  be set aside. The alternative is to ignore such names.
 
 ## Rules that must always hold
 1. An explanation is discarded only when one of my recorded runs contradicts it, and none that a run
@@ -28,6 +38,8 @@
 - A power cut while a result is being entered can leave the run under both its old status and its
   new one, but never as both passed and failed. A correction from one of those to the other goes by
   way of `set-aside/`, and may be left there if it's cut short. Entering the result again settles it.
+- A run that's a symbolic link is moved as a link. If a move breaks a link, the folder doesn't load
+  until she mends it.
 - Blank lines, spaces around a name and hidden files are ignored.
 - In a sentence on the screen, a test's name of over 200 bytes has its middle cut out.
 - Only a test that some run names can be a spoiler or a cleaner, so "One explanation is left" means
@@ -35,7 +47,8 @@
 - A test other than the target may run twice in a recorded run, and its last turn before the target
   is the one that counts.
 - A recorded run needn't keep suites together. When its order is copied, each suite goes where its
-  first test ran, a test that ran twice keeps its first turn, and the tests that it lacks are left out.
+  first test ran, a test that ran twice keeps its first turn, and the tests that it lacks are left
+  out.
 - Suites don't nest, and the tests whose names have no suite make up one suite.
 - The *latest waiting run* is the waiting export with the highest number, or if there's none, the
   last waiting run by name. Any file that's named like `order-7.txt` counts as an export.

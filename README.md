@@ -41,15 +41,18 @@ memory grow with the square of the number of tests: 50,000 take about 5 seconds 
 Each proof is about the runs as they were last loaded, and about calls that finish. That the program
 doesn't crash is only tested.
 
-- **Runs.** Each file that's read becomes one run, with its status and its tests in order. They're
-  accepted if, and only if, each has the target just once. Listing the folder, splitting a file into
-  names and finding the suite in a name are only tested.
+- **Runs.** A run's text is read from the file with its name, in the subfolder for its status. Each
+  text that's given to a casebook becomes one run, with its tests in order, and no test is made up.
+  They're accepted if, and only if, each has the target just once. That every file in the folder gets
+  there is only tested, and so are the subfolders' names, splitting a file into names and finding the
+  suite in a name.
 - **Explanations.** Those that are kept are exactly those that no passed or failed run contradicts.
   Only what ran before the target counts, and a run that's waiting or set aside discards nothing.
   Each predicts that the target fails if the spoiler has run, and the cleaner hasn't run since.
 - **Counts.** The list has every kept explanation once. Their number is right, and so is how they
-  divide, in total and for each test and suite. Neither the division nor the verdict is ever left
-  over from an earlier order or load.
+  divide, in total and for each test and suite, all of which have a row. Neither the division nor
+  the verdict is ever left over from an earlier order or load. A reload either takes what it has
+  read, or records that the screen is out of date.
 - **What a result leaves.** If your order is added to the same runs and tests with a result, just the
   explanations that predicted it are left, and there are as many as the division said. That the
   exported file reads back as that order is only tested.
@@ -65,9 +68,11 @@ doesn't crash is only tested.
     the copy is exact.
   - Leaving a test or a suite out, or putting it back, affects no other test, and moves none.
   - A move leaves no test out, and the other tests keep their order. Where it lands is only tested.
-- **Exports and results.** An export saves the names of that order's tests, one on each line. A
-  result moves only the file of the run that you're asked about, to the subfolder for your answer.
-  Which run you're asked about is only tested.
+  - That each of these is applied to what you've selected is only tested.
+- **Exports and results.** Unless it fails, an export saves the names of that order's tests, one on
+  each line, and a new result moves the file of the run that you're asked about to the subfolder for
+  your answer. No other file is moved. Which run you're asked about is only tested, and so is that
+  both succeed on a working disk.
 - **No run is lost.** The compiler checks that the program has no way to replace or remove one. It
   only reads, makes folders, creates new files and renames to names that are free.
 
@@ -76,5 +81,5 @@ doesn't crash is only tested.
 - The screen: its words, the order of its rows, that each number is drawn in its place, and which
   key does what.
 - Undoing a change, and keeping your order through a reload.
-- A full disk, a power cut, and two copies of the program on one folder.
+- A full or failing disk, a power cut, and two copies of the program on one folder.
 - That a case of 10,000 tests works. The times and sizes above were measured by hand.
