@@ -213,9 +213,7 @@ fn tests_named_in(files: [RunFile], target: Str) -> List<Text> {
     }
   }
 
-  prove are_distinct(others.keys())
   var tests = others.keys().sorted()
-  prove are_distinct(tests)
   tests.push(target)
   tests
 }

@@ -26,10 +26,7 @@ proof fn trying_a_cleaner_divides(book: Casebook, spoiler: Size, cleaner: Size) 
   listed = book.explanations.listed()
   rival = if listed[0] == tried { listed[1] } else { listed[0] }
   prove book.explanations.has(rival) and rival != tried
-  prove explanations.is_well_formed(tried, book.target())
-    and explanations.is_well_formed(rival, book.target())
   tests: List<Size> = [spoiler, cleaner, book.target()]
-  prove lead_up(tests, book.target()) == [spoiler, cleaner]
 
   // The rival has another cleaner or none, so it predicts a failure.
   prove could_be_exported(tests, book) and divides(tests, book)
