@@ -1,21 +1,10 @@
 # Notes
 
 ## Open questions
-- **May an order leave tests out?** SPEC.md only speaks of rearranging. But a suite that's kept
-  together runs wholly before the failing test or wholly after it, so no rearrangement tells apart
-  two spoilers in another suite that have no cleaner. So she may leave tests out, and move whole
-  suites.
-- **When are two orders "the same"?** Here, when they're the same up to the failing test (the
-  *target*), since what runs after it can't have changed its result.
-- **What does a run look like on disk?** SPEC.md names no test runner, so a run is a text file with
-  one test's name on each line. Reports such as JUnit XML have to be turned into that first.
 - **Should she be able to say what a suite is?** It's guessed from each name, by README.md's rule.
   That's wrong for a title with a separator in it, such as Go's `TestCart/v1.5` or
   `cart > uses std::vector`, and can be for a parameter with a stray `]`. Such a test gets a suite of
   its own, so an export can part it from its real one. The alternative is a separator for each case.
-- **Do suites nest?** Here they don't. With pytest, each class is a suite apart from its file, so an
-  export can split a file, and a copied run gathers a file's plain functions ahead of or behind its
-  classes. The alternative is to keep every level together.
 - **Is an editor's backup a run?** Here every file that isn't hidden is, so `failed/monday.txt~` goes
   on discarding explanations after she has corrected `monday.txt`. It's in the list of runs, and can
   be set aside. The alternative is to ignore such names.
@@ -33,6 +22,9 @@
 6. None of my runs is ever overwritten or deleted.
 
 ## Other rules
+- She may leave tests out and move whole suites, as well as rearrange the tests in a suite.
+- Two orders are the same when they're the same up to the failing test (the *target*).
+- A run is a plain list of names. Reports such as JUnit XML have to be turned into that first.
 - If a run is moved to a subfolder where its name is taken, it gets a number in front, as in
   `2-monday.txt`.
 - A power cut while a result is being entered can leave the run under both its old status and its

@@ -33,6 +33,8 @@ A test's suite is its name up to the last `::`. If it has none, then ` > `, `#`,
 tried in turn. Anything in brackets or parentheses is skipped, so `shop.Cart.add[1.5]` is in
 `shop.Cart`.
 
+Suites don't nest. With pytest, the guess keeps each class together.
+
 With 10,000 tests and 100 runs, it loads in a fraction of a second and uses about 130 MB. Time and
 memory grow with the square of the number of tests: 50,000 take about 5 seconds and 2 GB.
 
