@@ -40,6 +40,12 @@ test "a case needs a run" {
   expect problem() == "there are no runs in case/failed or case/passed"
 }
 
+test "a case with only an editor's backup has no runs" {
+  io.remove_tree("case/passed")
+  io.rename("case/failed/run-10", "case/failed/monday.txt~")
+  expect problem() == "there are no runs in case/failed or case/passed"
+}
+
 test "an exported order waits under a name of its own, until it gets a result" {
   io.save("case/passed/order-4.txt", "pay::total\n")
   expect export("case", "a\npay::total\n") == "order-5.txt"

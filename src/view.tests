@@ -1,6 +1,6 @@
 // A Session runs the view with no terminal.
 import io
-import ./samples { disk_with }
+import ./samples { disk_with, run_text }
 
 const down = "\x1b[B"
 const right = "\x1b[C"
@@ -529,4 +529,30 @@ test "a case whose only test is the target can be used" {
   io.save("case/failed/monday", "pay::total\n")
   var screen = open()
   expect screen.press("n] \t\r\t\rerf").contains("No one spoiler with at most one cleaner fits")
+}
+
+// Puts another case in place of the usual one. Each run is its path in the folder, and its tests.
+fn replace_case(target: Str, runs: [(Str, Str)]) {
+  io.remove_tree("case")
+  Fs.write_file("case/target.txt", target)
+  for (path, tests) in runs { Fs.write_file("case/{path}", run_text(tests)) }
+}
+
+test "an editor's backup discards no explanations, though a copy by another name does" {
+  replace_case("p::t", [
+    ("failed/monday.txt", "a::x a::y p::t"),
+    ("failed/monday.txt~", "a::x p::t"),
+  ])
+  var screen = open()
+  text = screen.press("")
+  expect text.contains("2 tests could be the spoiler.")
+  expect text.contains(" 1 run ") and text.contains(" 3 explanations ")
+
+  Fs.write_file("case/passed/#monday.txt#", "a::z\n")
+  screen = open()
+  expect screen.press("") == text
+
+  io.rename("case/failed/monday.txt~", "case/failed/monday.txt.bak")
+  screen = open()
+  expect screen.press("").contains(" 2 runs ") and screen.press("").contains(" 1 explanation ")
 }
