@@ -18,6 +18,13 @@ test "runs are loaded in the order of their names, without hidden files" {
   expect runs() == [("run-9", :passed), ("run-10", :failed)]
 }
 
+test "a name that only looks like a backup's is a run, in any subfolder" {
+  status = each(Status.all)
+  name = each("a.txt.bak", "a.swp", "~a", "a~.txt", "#a", "a#", "#a#.txt", "a#b#")
+  Fs.write_file("case/{subfolder(status)}/{name}", "pay::total\n")
+  expect runs().has((name, status))
+}
+
 test "a problem names its file" {
   io.save("case/failed/short", "a\n")
   expect problem() == "case/failed/short doesn't run pay::total"

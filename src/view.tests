@@ -556,3 +556,38 @@ test "an editor's backup discards no explanations, though a copy by another name
   screen = open()
   expect screen.press("").contains(" 2 runs ") and screen.press("").contains(" 1 explanation ")
 }
+
+// What an editor keeps of a file, which may be gone by now, or may never have been a valid run.
+data Backup { status: Status, original: OwnName, is_autosave: Bool, contents: u8 }
+
+fn Backup.path(self) -> Path {
+  name = @original.spelled()
+  case_folder.path_of("case", @status, if @is_autosave { "#{name}#" } else { "{name}~" })
+}
+
+fn Backup.bytes(self) -> List<u8> {
+  runs: List<Str> = ["pay::total", "guest::a cart::drop pay::total", "cart::add", ""]
+  if runs.get(@contents % (runs.size + 1)) is some(tests) {
+    copy run_text(tests).bytes
+  } else {
+    [0xff]
+  }
+}
+
+// The screens on which an order is exported, and then given each status in turn.
+fn screens_of_a_sitting() -> List<Text> {
+  var screen = open(), texts = List<Text>()
+  for keys in ["", "]e", "rp", "\trf", "rx", "l"] { texts.push(screen.press(keys)) }
+  texts
+}
+
+test "no backup changes a screen, or is moved or changed" (drawn: [Backup; 3]) {
+  set_time_limit(120s)
+  undisturbed = screens_of_a_sitting()
+  io.remove_tree("case/set-aside")  // The export ended up there.
+
+  backups = Map.of(drawn, backup => (Text(backup.path().display()), backup.bytes()))
+  for path, bytes in backups { Fs.write_file(path, bytes) }
+  expect screens_of_a_sitting() == undisturbed
+  expect backups.all((path, bytes) => Fs.files[path] == bytes)
+}
