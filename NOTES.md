@@ -5,9 +5,6 @@
   That's wrong for a title with a separator in it, such as Go's `TestCart/v1.5` or
   `cart > uses std::vector`, and can be for a parameter with a stray `]`. Such a test gets a suite of
   its own, so an export can part it from its real one. The alternative is a separator for each case.
-- **Is an editor's backup a run?** Here every file that isn't hidden is, so `failed/monday.txt~` goes
-  on discarding explanations after she has corrected `monday.txt`. It's in the list of runs, and can
-  be set aside. The alternative is to ignore such names.
 
 ## Rules that must always hold
 1. An explanation is discarded only when one of my recorded runs contradicts it, and none that a run
@@ -20,6 +17,7 @@
    predicted one are left, and likewise after a pass.
 5. The result that I enter goes to the order that I exported, even if I've rearranged or quit since.
 6. None of my runs is ever overwritten or deleted.
+7. An editor's backup changes nothing that I'm shown, and is never moved or changed.
 
 ## Other rules
 - She may leave tests out and move whole suites, as well as rearrange the tests in a suite.
@@ -32,7 +30,7 @@
   way of `set-aside/`, and may be left there if it's cut short. Entering the result again settles it.
 - A run that's a symbolic link is moved as a link. If a move breaks a link, the folder doesn't load
   until she mends it.
-- Blank lines, spaces around a name and hidden files are ignored.
+- Blank lines and spaces around a test's name are ignored.
 - In a sentence on the screen, a test's name of over 200 bytes has its middle cut out.
 - Only a test that some run names can be a spoiler or a cleaner, so "One explanation is left" means
   among those. Runs that are waiting or set aside still add their tests to the list.

@@ -17,7 +17,7 @@ export that order, and then `r` and `f` to say that it failed. `?` lists all the
 
 ## Your own case
 
-A case is a folder. To load earlier runs, copy them into it, under any names.
+A case is a folder. To load earlier runs, copy them into it.
 
 | In the folder | What it has |
 |-|-|
@@ -28,6 +28,9 @@ A case is a folder. To load earlier runs, copy them into it, under any names.
 
 A run's file has one test's name on each line, in the order that they ran. It has to have the target
 just once, but needn't have every test. An exported order has the same form.
+
+In all four subfolders, hidden files and editors' backups are ignored. A backup is a file whose name
+ends with `~`, or both begins and ends with `#`. Any other name is a run, even `monday.txt.bak`.
 
 A test's suite is its name up to the last `::`. If it has none, then ` > `, `#`, `.` and `/` are
 tried in turn. Anything in brackets or parentheses is skipped, so `shop.Cart.add[1.5]` is in
@@ -45,7 +48,7 @@ doesn't crash is only tested.
 
 - **Runs.** A run's text is read from the file with its name, in the subfolder for its status. Each
   text that's given to a casebook becomes one run, with its tests in order, and no test is made up.
-  They're accepted if, and only if, each has the target just once. That every file in the folder gets
+  They're accepted if, and only if, each has the target just once. That every run in the folder gets
   there is only tested, and so are the subfolders' names, splitting a file into names and finding the
   suite in a name.
 - **Explanations.** Those that are kept are exactly those that no passed or failed run contradicts.
@@ -82,6 +85,7 @@ doesn't crash is only tested.
 
 - The screen: its words, the order of its rows, that each number is drawn in its place, and which
   key does what.
+- That editors' backups are ignored, and stay where they are.
 - Undoing a change, and keeping your order through a reload.
 - A full or failing disk, a power cut, and two copies of the program on one folder.
 - That a case of 10,000 tests works. The times and sizes above were measured by hand.

@@ -68,13 +68,18 @@ fn read_runs(folder: Path) -> List<RunFile> {
   files
 }
 
-// Hidden files are left by editors, file managers and unfinished saves.
 fn run_names(folder: Path, status: Status) -> List<Text> {
   listed = io.list_names("{folder}/{subfolder(status)}") catch io.Error { reason: :missing, .. } {
     []
   }
 
-  listed.filter(name => not name.starts_with("."))
+  listed.filter(name => not is_ignored(name))
+}
+
+// Hidden files are left by editors, file managers and unfinished saves. The others are editors'
+// backups, which may have a run as it was before she corrected it.
+fn is_ignored(name: Str) -> Bool {
+  name.starts_with(".") or name.ends_with("~") or (name.starts_with("#") and name.ends_with("#"))
 }
 
 // Saves an order as a waiting run, and returns its name, which no other run has. Its number is
