@@ -17,6 +17,13 @@ with Fs, Disk, FileInfo, FileControl = disk_with([
   ("passed/tuesday", "user::new cart::add pay::tax pay::total"),
 ])
 
+// Puts another case in place of the usual one. Each run is its path in the folder, and its tests.
+fn replace_case(target: Str, runs: [(Str, Str)]) {
+  io.remove_tree("case")
+  Fs.write_file("case/target.txt", target)
+  for (path, tests) in runs { Fs.write_file("case/{path}", run_text(tests)) }
+}
+
 type Screen { app: App, session: ui.Session }
 
 fn open(size: (Int, Int) = (80, 24)) -> Screen {
@@ -131,6 +138,21 @@ test "she's told when a copy drops a test's second turn" {
   var screen = open()
   expect screen.press("\t\r").contains("order of wednesday, with only each test's first turn.")
   expect screen.order() == "drop add total"
+}
+
+test "she's told at the start that the first order gathers its run's suites" {
+  replace_case("f.py::three", [("failed/monday.txt", "f.py::one f.py::K::two f.py::three")])
+  var screen = open()
+  expect screen.press("")
+    .contains("This is the order of monday.txt, with each suite's tests gathered.")
+  expect screen.order() == "one three two"
+}
+
+test "she's told at the start that the first order drops a test's second turn" {
+  replace_case("p::t", [("failed/monday.txt", "a::x a::y a::x p::t")])
+  var screen = open()
+  expect screen.press("")
+    .contains("This is the order of monday.txt, with only each test's first turn.")
 }
 
 test "reloading takes in new runs and tests, and keeps the order" {
@@ -529,13 +551,6 @@ test "a case whose only test is the target can be used" {
   io.save("case/failed/monday", "pay::total\n")
   var screen = open()
   expect screen.press("n] \t\r\t\rerf").contains("No one spoiler with at most one cleaner fits")
-}
-
-// Puts another case in place of the usual one. Each run is its path in the folder, and its tests.
-fn replace_case(target: Str, runs: [(Str, Str)]) {
-  io.remove_tree("case")
-  Fs.write_file("case/target.txt", target)
-  for (path, tests) in runs { Fs.write_file("case/{path}", run_text(tests)) }
 }
 
 test "an editor's backup discards no explanations, though a copy by another name does" {
