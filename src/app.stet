@@ -42,6 +42,12 @@ pub type App {
   claim if @previous is some(arranged) { is_order_for(@book.value, arranged.value) }
 
 pub fn App.open(folder: Path) -> App {
+  // She starts with a notice just when the order isn't exactly that of the selected run.
+  claim if succeeds {
+    result.book.runs.get(result.run_cursor) is some(run)
+      and (result.notice is none) == (result.design.tests == run.tests)
+  }
+
   book = case_folder.load(folder)
   run_cursor = starting_run(book)
   design = Frozen.of(Design.new(book, order_like(book, book.runs[run_cursor].tests)))

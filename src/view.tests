@@ -457,6 +457,19 @@ test "the notice names each way in which a copy differs from its run, and no oth
   expect text.contains("gathered") != has_suites_together(first_turns.join("\n"))
 }
 
+test "a first order that isn't exactly its run's has the notice of a copy, and no other has one" {
+  tests = List.filled_by(each(1..=3), _ => each("cart::add", "cart::drop", "pay::tax"))
+  file_text = "{tests.join("\n")}\npay::total\n{each("", "cart::add\n")}"
+  Fs.write_file("case/{each("failed", "waiting")}/wednesday", file_text)
+  var screen = open()
+  at_start = screen.app.notice
+  is_exact = screen.app.book.file_text(screen.app.design.tests) == file_text
+  expect screen.press("").contains("This is the order of wednesday") != is_exact
+
+  screen.press("\t\r")
+  expect at_start == if is_exact { none } else { screen.app.notice }
+}
+
 // The names in these rows of the list, without those that are crossed out.
 fn Screen.listed_names(self, is_wanted: fn(Row) -> Bool) -> Text {
   var listed = List<Text>()
