@@ -44,6 +44,8 @@
   last waiting run by name. Any file that's named like `order-7.txt` counts as an export.
 - The first order is that of the latest waiting run, or else the last failed one by name, or else
   the last of any kind. An order that hasn't been exported isn't kept after quitting.
+- If the first order isn't exactly its run's, the program starts with the notice that copying that
+  run gives. If it's exact, there's no notice.
 - Each export is a new file, even for an order that's been exported before. Its number is higher
   than that of any other export in the folder.
 - `r` asks about the selected run if it's waiting, or else about the latest waiting run. Exporting

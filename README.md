@@ -71,6 +71,8 @@ doesn't crash is only tested.
   and has every test that isn't left out just once.
   - A copy of a run has just that run's tests. If the run keeps suites together and repeats no test,
     the copy is exact.
+  - The program starts with a notice if, and only if, the first order isn't exactly that of the
+    selected run. What the notice says is only tested.
   - Leaving a test or a suite out, or putting it back, affects no other test, and moves none.
   - A move leaves no test out, and the other tests keep their order. Where it lands is only tested.
   - That each of these is applied to what you've selected is only tested.

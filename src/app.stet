@@ -1,6 +1,6 @@
 // The state of the interface, and what the researcher can do to it.
 import ./case_folder
-import ./casebook { Casebook, Status }
+import ./casebook { Casebook, Run, Status }
 import ./design { Design, is_order_for }
 import ./explanations { Explanation }
 import ./order { Item, Move, Order }
@@ -50,8 +50,10 @@ pub fn App.open(folder: Path) -> App {
 
   book = case_folder.load(folder)
   run_cursor = starting_run(book)
-  design = Frozen.of(Design.new(book, order_like(book, book.runs[run_cursor].tests)))
-  App { folder, verdict: verdict.of(book), book: Frozen.of(book), design, run_cursor }
+  run = book.runs[run_cursor]
+  design = Frozen.of(Design.new(book, order_like(book, run.tests)))
+  notice = if design.tests == run.tests { none } else { some(copy_notice(run, design.tests)) }
+  App { folder, verdict: verdict.of(book), book: Frozen.of(book), design, run_cursor, notice }
 }
 
 // She most likely wants to carry on from her last export, or else to vary a failure.
@@ -121,12 +123,16 @@ pub fn App.toggle(edit self) {
 pub fn App.copy_run(edit self) {
   run = copy @book.runs[@run_cursor]
   @set_order(order_like(@book.value, run.tests))
+  @notice = copy_notice(run, @design.tests)
+}
 
+// Says which run was copied, and how the copy differs from it.
+fn copy_notice(run: Run, copied: [Size]) -> Notice {
   first_turns = Set.of(run.tests).keys()
   var text = "This is the order of {run.name}"
   if first_turns != run.tests { text.add(", with only each test's first turn") }
-  if @design.tests != first_turns { text.add(", with each suite's tests gathered") }
-  @notice = Notice { text: "{text}." }
+  if copied != first_turns { text.add(", with each suite's tests gathered") }
+  Notice { text: "{text}." }
 }
 
 pub fn App.undo(edit self) {
