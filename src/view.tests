@@ -619,3 +619,24 @@ test "no backup changes a screen, or is moved or changed" (drawn: [Backup; 3]) {
   expect screens_of_a_sitting() == undisturbed
   expect backups.all((path, bytes) => Fs.files[path] == bytes)
 }
+
+fn use_go_case() {
+  run = "TestCart/empty TestCart/v1.5 TestCart/full TestPay/card"
+  replace_case("TestPay/card", [("failed/monday.txt", run)])
+}
+
+fn shows_division(text: Str, failing: Size, passing: Size) -> Bool {
+  text.contains(" {failing} left if it fails") and text.contains(" {passing} left if it passes")
+}
+
+test "her separator keeps a Go test's subtests together" {
+  use_go_case()
+  io.save("case/separator.txt", "/")
+  var screen = open()
+  text = screen.press("")
+  expect screen.app.book.suites == ["TestCart", "TestPay"]
+  expect ["• empty ", "• v1.5 ", "• full "].all(row => text.contains(row))
+  expect screen.app.notice is none and shows_division(text, 6, 0)
+  screen.press("e")
+  expect io.read_text("case/waiting/order-2.txt") == io.read_text("case/failed/monday.txt")
+}
