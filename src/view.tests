@@ -640,3 +640,85 @@ test "her separator keeps a Go test's subtests together" {
   screen.press("e")
   expect io.read_text("case/waiting/order-2.txt") == io.read_text("case/failed/monday.txt")
 }
+
+table Grouping | separator: Str? {
+  guessed      | none
+  by_slash     | "/"
+  by_colons    | "::"
+}
+
+// Each test's suite in each of those groupings, worked out by hand.
+const suites_by_grouping: Map<Text, List<Text>> = Map.of_pairs([
+  ("a/f::one", ["a/f", "a", "a/f"]),
+  ("a/f::K::two", ["a/f::K", "a", "a/f"]),
+  ("b[1/2::3]", ["", "b[1", "b[1/2"]),
+  ("a/v1.5", ["a/v1", "a", ""]),
+  ("/pay::fee", ["/pay", "", "/pay"]),
+  ("::a/b::c", ["::a/b", "::a", ""]),
+  ("pay::K::tax", ["pay::K", "", "pay"]),
+  ("pay::total", ["pay", "", "pay"]),
+])
+
+// A line is a test's name, which may be followed by the marks that `listing` adds.
+fn Grouping.suite_of(self, line: Str) -> Text { suites_by_grouping[line.cut(' ').0][Int(self)] }
+
+fn Grouping.gathered(self, lines: [Text]) -> List<Text> {
+  suites = Set.of(lines.map(line => @suite_of(line))).keys()
+  suites.flat_map(suite => lines.filter(line => @suite_of(line) == suite))
+}
+
+fn Grouping.save(self) {
+  io.remove("case/separator.txt")
+  if @separator is some(separator) { io.save("case/separator.txt", "{separator}\n") }
+}
+
+fn Screen.test_listing(self) -> List<Text> {
+  @listing().filter(row => suites_by_grouping.has(row.cut(' ').0))
+}
+
+fn Screen.explanations(self) -> List<Explanation> {
+  List.filled_by(@app.book.explanations.count(), number => @app.explanation_at(number))
+}
+
+// Returns the lines of the new file.
+fn Screen.export(edit self) -> List<Text> {
+  @press("e")
+  name = @app.book.runs[@app.run_cursor].name
+  io.read_text("case/waiting/{name}").lines().map(line => Text(line))
+}
+
+// She rearranges the list, changes separator.txt, and then reloads or exports.
+data Regrouping { choices: [u8; 6], grouping: Grouping, is_exporting: Bool }
+
+test "her list, her undo and her exports follow the separator, and no explanation does" (
+  steps: [Regrouping; 3],
+) {
+  set_time_limit(120s)
+  all_tests = suites_by_grouping.keys().join(" ")
+  replace_case("pay::total", [("failed/a", all_tests), ("passed/b", "a/v1.5 /pay::fee pay::total")])
+  var screen = open(), loaded = Grouping.guessed
+  kept = screen.explanations()
+  for step in steps {
+    screen.press("{arranging_keys(step.choices)}u")
+    undone = screen.test_listing()
+    screen.press("u")
+    arranged = screen.test_listing()
+
+    step.grouping.save()
+    if step.is_exporting {
+      lines = screen.export()
+      expect lines == loaded.gathered(lines)
+    } else {
+      screen.press("l")
+    }
+
+    loaded = step.grouping
+    expect screen.test_listing() == loaded.gathered(arranged) and screen.explanations() == kept
+    screen.press("u")
+    expect screen.test_listing() == loaded.gathered(undone)
+
+    book = screen.app.book
+    expect book.suite_of.map(suite => book.suites[suite])
+      == book.tests.map(test => loaded.suite_of(test))
+  }
+}
