@@ -1,16 +1,13 @@
 # Notes
 
 ## Open questions
-- **Should she be able to say what a suite is?** It's guessed from each name, by README.md's rule.
-  That's wrong for a title with a separator in it, such as Go's `TestCart/v1.5` or
-  `cart > uses std::vector`, and can be for a parameter with a stray `]`. Such a test gets a suite of
-  its own, so an export can part it from its real one. The alternative is a separator for each case.
+None.
 
 ## Rules that must always hold
 1. An explanation is discarded only when one of my recorded runs contradicts it, and none that a run
    contradicts is kept.
-2. An order that I export keeps each suite's tests together, runs the target, and runs no test
-   twice. Rearranging never loses a test.
+2. An order that I export keeps each suite's tests together, by the separator as it was last loaded.
+   It runs the target, and runs no test twice. Rearranging never loses a test.
 3. If the same order has both passed and failed, I'm told that order alone can't explain the
    failure, and I'm never told so otherwise.
 4. The division that I'm shown is what I'll get: after a failure, just the explanations that
@@ -18,6 +15,7 @@
 5. The result that I enter goes to the order that I exported, even if I've rearranged or quit since.
 6. None of my runs is ever overwritten or deleted.
 7. An editor's backup changes nothing that I'm shown, and is never moved or changed.
+8. The separator never changes which explanations are kept.
 
 ## Other rules
 - She may leave tests out and move whole suites, as well as rearrange the tests in a suite.
@@ -40,6 +38,10 @@
   first test ran, a test that ran twice keeps its first turn, and the tests that it lacks are left
   out.
 - Suites don't nest, and the tests whose names have no suite make up one suite.
+- The row of a test whose name begins with the separator shows what follows it. Such a name counts
+  as having the separator, and so does one that's only in a waiting or set-aside run.
+- In `separator.txt`, a line of only spaces is a separator, and a byte-order mark at the start is
+  ignored. A broken link by that name is a file that can't be read.
 - The *latest waiting run* is the waiting export with the highest number, or if there's none, the
   last waiting run by name. Any file that's named like `order-7.txt` counts as an export.
 - The first order is that of the latest waiting run, or else the last failed one by name, or else
@@ -53,7 +55,13 @@
 - If a result can't be saved, she's asked about the same run again, wherever its file now is.
 - A reload keeps the order, the selection and the undo. Tests that are new are left out, and those
   that no run names any more are dropped.
-- If a run's file can't be read, the program doesn't start. If that happens on a reload, it keeps
-  showing what it had, says so, and takes no result until the folder loads again.
+- If a reload changes the suites, the order and the undo are each gathered: a suite goes where its
+  first listed test is, and its tests keep their order and stay in or out. A selected test stays
+  selected. If no suite has a selected suite's name any more, the top row is selected.
+- An export or a result is followed by a reload. So if she changes `separator.txt` and exports
+  without pressing `l`, the file follows the old separator, and the list then follows the new one.
+- If a run's file can't be read, or `separator.txt` is refused, the program doesn't start. If that
+  happens on a reload, it keeps showing what it had, says so, and takes no result until the folder
+  loads again.
 - If the spoiler is in the target's suite, a cleaner from another suite can't be put between them.
   When only such cleaners are in doubt, the program says that no order can tell them apart.

@@ -22,6 +22,7 @@ A case is a folder. To load earlier runs, copy them into it.
 | In the folder | What it has |
 |-|-|
 | `target.txt` | The name of the test that fails, which is called the target |
+| `separator.txt` | What ends the suite in a test's name, such as `::`. It's optional |
 | `passed/`, `failed/` | A file for each run in which the target passed, or failed |
 | `waiting/` | Orders that you've exported. Entering a result moves the file |
 | `set-aside/` | Runs that you've chosen not to count |
@@ -32,11 +33,19 @@ just once, but needn't have every test. An exported order has the same form.
 In all four subfolders, hidden files and editors' backups are ignored. A backup is a file whose name
 ends with `~`, or both begins and ends with `#`. Any other name is a run, even `monday.txt.bak`.
 
-A test's suite is its name up to the last `::`. If it has none, then ` > `, `#`, `.` and `/` are
-tried in turn. Anything in brackets or parentheses is skipped, so `shop.Cart.add[1.5]` is in
-`shop.Cart`.
+Without `separator.txt`, a test's suite is guessed to be its name up to the last `::`. If it has
+none, then ` > `, `#`, `.` and `/` are tried in turn. Anything in brackets or parentheses is skipped,
+so `shop.Cart.add[1.5]` is in `shop.Cart`.
 
-Suites don't nest. With pytest, the guess keeps each class together.
+If the guess is wrong, as it is for Go's `TestCart/v1.5`, write the separator as the one line of
+`separator.txt`, and press `l` if the program is running. Spaces count, but line endings and empty
+lines don't. A test's suite is then its name up to the *first* separator. Brackets mean nothing, and
+no other separator is tried. Tests whose names lack it, or begin with it, are listed together under
+"(no suite)". The folder doesn't load if the file can't be read, if it hasn't exactly one separator,
+or if no test's name has that separator.
+
+Suites don't nest. With pytest, the guess keeps each class together, while the separator `::` keeps
+each file together.
 
 With 10,000 tests and 100 runs, it loads in a fraction of a second and uses about 130 MB. Time and
 memory grow with the square of the number of tests: 50,000 take about 5 seconds and 2 GB.

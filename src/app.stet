@@ -283,8 +283,8 @@ fn renumbered_item(item: Item, from: Casebook, to: Casebook) -> Item? {
   }
 }
 
-// The tests that both casebooks have keep their places, even those that are left out. A new test is
-// left out, unless it's the target.
+// The tests that both casebooks have keep their places, even those that are left out, except that
+// suites that have changed are gathered. A new test is left out, unless it's the target.
 fn renumbered_order(arranged: Order, from: Casebook, to: Casebook) -> Order {
   claim is_order_for(to, result)
 

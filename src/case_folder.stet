@@ -1,6 +1,6 @@
-// A case on disk. target.txt names the test that fails, and each run is a file in the subfolder
-// for its status. So exporting makes a new file, entering a result renames it, and no run's file is
-// ever rewritten.
+// A case on disk. target.txt names the test that fails, separator.txt may say what a suite is, and
+// each run is a file in the subfolder for its status. So exporting makes a new file, entering a
+// result renames it, and no run's file is ever rewritten.
 import io
 import ./casebook { BadRun, Casebook, Run, RunFile, Status }
 import ./names
@@ -21,6 +21,7 @@ pub fn path_of(folder: Path, status: Status, name: Str) -> Path {
 
 pub fn load(folder: Path) -> Casebook {
   target = read_target(folder)
+  separator = read_separator(folder)
   files = read_runs(folder) catch e { fail Problem { message: e.unquoted() } }
   if files.is_empty() {
     fail Problem {
@@ -28,7 +29,7 @@ pub fn load(folder: Path) -> Casebook {
     }
   }
 
-  Casebook.new(target, files) catch BadRun(bad) {
+  book = Casebook.new(target, files, separator) catch BadRun(bad) {
     path = path_of(folder, bad.status, bad.name).display()
     fault = if bad.target_turns == 0 {
       "doesn't run {names.shortened(target)}"
@@ -38,6 +39,13 @@ pub fn load(folder: Path) -> Casebook {
 
     fail Problem { message: "{path} {fault}" }
   }
+
+  if separator is some(chosen) and not book.tests.any(test => test.contains(chosen)) {
+    path = separator_path(folder).display()
+    fail Problem { message: "{path}: no test's name has \"{names.shortened(chosen)}\"" }
+  }
+
+  book
 }
 
 fn read_target(folder: Path) -> Text {
@@ -46,6 +54,25 @@ fn read_target(folder: Path) -> Text {
   text = io.read_text(path) catch e { fail Problem { message: "{e.unquoted()}. {advice}" } }
   [target] = casebook.names_in(text) else fail Problem { message: "{path.display()}: {advice}" }
   target
+}
+
+fn separator_path(folder: Path) -> Path { "{folder}/separator.txt" }
+
+// Spaces count here, unlike those around a test's name.
+fn read_separator(folder: Path) -> Text? {
+  path = separator_path(folder)
+  text = {
+    // Reading a broken link also fails with `missing`, but then she did mean to give a separator.
+    if not io.exists(path) { return none }
+    io.read_text(path)
+  } catch e {
+    fail Problem { message: e.unquoted() }
+  }
+
+  [separator] = text.lines().filter(line => not line.is_empty())
+    else fail Problem { message: "{path.display()} should have one line, with the separator" }
+
+  separator
 }
 
 fn read_runs(folder: Path) -> List<RunFile> {

@@ -1,3 +1,4 @@
+import file_details
 import tasks
 import ./samples { disk_with }
 
@@ -51,6 +52,43 @@ test "a case with only an editor's backup has no runs" {
   io.remove_tree("case/passed")
   io.rename("case/failed/run-10", "case/failed/monday.txt~")
   expect problem() == "there are no runs in case/failed or case/passed"
+}
+
+test "a separator keeps its spaces, but not its line ending or a byte-order mark" {
+  io.save("case/passed/spaced", "cart > adds\npay::total\n")
+  separator = each(" > ", " ", "::")
+  io.save(
+    "case/separator.txt",
+    each("", "\n", "\u{feff}", "\u{feff}\r\n") + separator + each("", "\n", "\r\n\r\n"),
+  )
+  expect load("case").separator == separator
+}
+
+test "any test's name may be the one that has the separator, even at its start" {
+  Fs.write_file("case/{subfolder(each(Status.all))}/other", "/smoke\npay::total\n")
+  io.save("case/separator.txt", "/")
+  expect load("case").suites == [""]
+}
+
+test "a bad separator's file is named" {
+  io.save("case/separator.txt", each("", "\r\n\n", "::\n/\n", "::\n::\n", "::\n \n"))
+  expect problem() == "case/separator.txt should have one line, with the separator"
+  io.save("case/separator.txt", ":: \n")
+  expect problem() == `case/separator.txt: no test's name has ":: "`
+}
+
+test "a separator that can't be read isn't taken to be absent" {
+  match each(0..4) {
+    0 => io.save("case/separator.txt", [0xff])
+    1 => io.make_folders("case/separator.txt")
+    2 => file_details.make_symlink("gone.txt", "case/separator.txt")
+    else => {
+      io.save("case/separator.txt", "::")
+      Fs.denied = ["case/separator.txt"]
+    }
+  }
+
+  expect problem().starts_with("case/separator.txt: ")
 }
 
 test "an exported order waits under a name of its own, until it gets a result" {

@@ -43,8 +43,10 @@ pub data BadRun { name: Text, status: Status, target_turns: Size }
 
 // `tests` and `suites` are names, which the rest of the program refers to by position. The target
 // is the last test. `conflict` has the positions of two runs with one order and different results.
+// Without a `separator`, each test's suite is guessed from its name.
 pub type Casebook {
   pub readonly tests: List<Text>,
+  pub readonly separator: Text?,
   pub readonly suites: List<Text>,
   pub readonly suite_of: List<Size>,
   pub readonly runs: List<Run>,
@@ -54,9 +56,10 @@ pub type Casebook {
   claim @tests.size == @suite_of.size == @explanations.blame.size + 1
   claim are_distinct(@tests) and are_distinct(@suites)
   claim every test, suite in @suite_of {
-    suite < @suites.size and @suites[suite] == names.split(@tests[test]).0
+    suite < @suites.size and @suites[suite] == names.split(@tests[test], @separator).0
   }
-  claim @suite_of == suites_of(@tests).1  // So the same tests always get the same suite numbers.
+  // So the same tests and separator always get the same suite numbers.
+  claim @suite_of == suites_of(@tests, @separator).1
   claim are_those_that_fit(@explanations, @runs, @tests.size - 1)
   claim is_conflict_in(@conflict, @runs, @tests.size - 1)
 
@@ -92,10 +95,12 @@ pub spec fn is_conflict_in(conflict: (Size, Size)?, runs: [Run], target: Int) ->
   }
 }
 
-pub fn Casebook.new(target: Str, files: [RunFile]) -> Casebook {
+pub fn Casebook.new(target: Str, files: [RunFile], separator: Str? = none) -> Casebook {
   claim succeeds == every file in files { names_in(file.text).count(name => name == target) == 1 }
   claim if succeeds {
-    result.tests.last() == target and result.runs.size == files.size
+    result.tests.last() == target
+      and result.runs.size == files.size
+      and result.separator == separator
   }
 
   // Each run has its file's name and status, and the tests that are named there, in that order.
@@ -115,9 +120,9 @@ pub fn Casebook.new(target: Str, files: [RunFile]) -> Casebook {
   tests = tests_named_in(files, target)
   numbers = numbered(tests)
   runs = files.map(file => read_run(file, tests, numbers))
-  (suites, suite_of) = suites_of(tests)
+  (suites, suite_of) = suites_of(tests, separator)
   (explanations, conflict) = weigh(runs, tests.size - 1)
-  Casebook { tests, suites, suite_of, runs, explanations, conflict }
+  Casebook { tests, separator, suites, suite_of, runs, explanations, conflict }
 }
 
 // Returns the explanations that fit the runs, and the positions of two runs that conflict.
@@ -219,15 +224,15 @@ fn tests_named_in(files: [RunFile], target: Str) -> List<Text> {
 }
 
 // Returns the suites' names, and the number of each test's suite.
-fn suites_of(tests: [Text]) -> (List<Text>, List<Size>) {
+fn suites_of(tests: [Text], separator: Str?) -> (List<Text>, List<Size>) {
   claim are_distinct(result.0) and result.1.size == tests.size
   claim every test, suite in result.1 {
-    suite < result.0.size and result.0[suite] == names.split(tests[test]).0
+    suite < result.0.size and result.0[suite] == names.split(tests[test], separator).0
   }
 
-  suites = Set.of(tests.map(test => Text(names.split(test).0))).keys()
+  suites = Set.of(tests.map(test => Text(names.split(test, separator).0))).keys()
   numbers = numbered(suites)
-  suite_of = tests.map(test => number_of(names.split(test).0, numbers))
+  suite_of = tests.map(test => number_of(names.split(test, separator).0, numbers))
   (suites, suite_of)
 }
 

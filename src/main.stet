@@ -15,6 +15,8 @@ import ./view
 //
 // FOLDER/target.txt names the test that fails. FOLDER/passed and FOLDER/failed have a file for each
 // run, which lists its tests in order, one on each line.
+//
+// If there's a FOLDER/separator.txt, a test's suite is its name up to the first such separator.
 data Options { folder: cli.File }
 
 Options is cli.Cli { folder as "FOLDER" }

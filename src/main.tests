@@ -45,6 +45,11 @@ test "it says why a case can't be loaded" {
   expect Log.lines.any(line => line.contains("case/target.txt: no such file"))
 }
 
+test "it doesn't start with a bad separator" {
+  io.save("case/separator.txt", each("", "::\n/\n", ":: \n"))
+  expect main() == 1 and Log.lines.any(line => line.contains("case/separator.txt"))
+}
+
 test "an order is exported in one sitting, and gets its result in the next" {
   run_as_written()
   Stdin.after(1s, "]eq")

@@ -7,7 +7,13 @@ const suite_separators: List<Text> = ["::", " > ", "#", ".", "/"]
 const max_shown_bytes = 200
 
 // Returns a test's suite, and the rest of its name. The suite is empty if the name has none.
-pub fn split(name: Str) -> (Str, Str) {
+pub fn split(name: Str, separator: Str?) -> (Str, Str) {
+  chosen = separator else return guess_split(name)
+  (suite, some(rest)) = name.cut_text(chosen) else return ("", name)
+  (suite, rest)
+}
+
+fn guess_split(name: Str) -> (Str, Str) {
   for separator in suite_separators {
     if find_last_outside_brackets(name, separator) is some(at) {
       return (name[..at], name[at + separator.size..])
@@ -59,16 +65,23 @@ pub fn sort_key(name: Str) -> List<Int> {
   key
 }
 
-expect split("tests/test_cart.py::Totals::test_add") == ("tests/test_cart.py::Totals", "test_add")
-expect split("com.shop.CartTest#add") == ("com.shop.CartTest", "add")
-expect split("com.shop.CartTest.add[1.5]") == ("com.shop.CartTest", "add[1.5]")
-expect split("Parser.rejects[1) + 2.5]") == ("Parser", "rejects[1) + 2.5]")
-expect split("cart.py::test_host[::1]") == ("cart.py", "test_host[::1]")
-expect split("app/[id]/café.test.js > bug #12 in 1.5").0 == "app/[id]/café.test.js"
-expect split("range [0, 1) > has [0.5]") == ("range [0, 1)", "has [0.5]")
-expect split("add() > 1) is empty") == ("add()", "1) is empty")
-expect split("TestCart/empty") == ("TestCart", "empty")
-expect split("smoke") == ("", "smoke")
+expect split("f.py::K::c", "::") == ("f.py", "K::c")
+expect split("add[1/2]/x", "/") == ("add[1", "2]/x")
+expect split("cart::add", "/") == ("", "cart::add")
+expect split("/cart/add", "/") == ("", "cart/add")
+
+expect guess_split("tests/test_cart.py::Totals::test_add")
+  == ("tests/test_cart.py::Totals", "test_add")
+
+expect guess_split("com.shop.CartTest#add") == ("com.shop.CartTest", "add")
+expect guess_split("com.shop.CartTest.add[1.5]") == ("com.shop.CartTest", "add[1.5]")
+expect guess_split("Parser.rejects[1) + 2.5]") == ("Parser", "rejects[1) + 2.5]")
+expect guess_split("cart.py::test_host[::1]") == ("cart.py", "test_host[::1]")
+expect guess_split("app/[id]/café.test.js > bug #12 in 1.5").0 == "app/[id]/café.test.js"
+expect guess_split("range [0, 1) > has [0.5]") == ("range [0, 1)", "has [0.5]")
+expect guess_split("add() > 1) is empty") == ("add()", "1) is empty")
+expect guess_split("TestCart/empty") == ("TestCart", "empty")
+expect guess_split("smoke") == ("", "smoke")
 
 test "no parameters change a test's suite" (choices: List<u8>) {
   (open, close, others) = each(("[", "]", "( )"), ("(", ")", "[ ]"))
@@ -76,7 +89,7 @@ test "no parameters change a test's suite" (choices: List<u8>) {
   parameters = choices.map(choice => pieces[choice % pieces.size]).join("")
   for separator in suite_separators {
     rest = "add{open}{parameters}{close}"
-    expect split("Cart{separator}{rest}") == ("Cart", rest[..])
+    expect guess_split("Cart{separator}{rest}") == ("Cart", rest[..])
   }
 }
 

@@ -134,7 +134,7 @@ fn item_name(app: App, row: Row) {
 
       ui.row(() => {
         ui.label(" {mark} ", style: Style { ..style, strike: false })
-        name_cell(names.split(app.book.tests[test]).1, style)
+        name_cell(names.split(app.book.tests[test], app.book.separator).1, style)
       })
     }
   }

@@ -45,7 +45,7 @@ fn Screen.highlighted(edit self) -> Text { squeezed(ui.highlighted_text(@render(
 fn squeezed(text: Str) -> Text { text.words().list().join(" ") }
 
 fn Screen.order(self) -> Text {
-  @app.design.tests.map(test => names.split(@app.book.tests[test]).1).join(" ")
+  @app.design.tests.map(test => names.split(@app.book.tests[test], @app.book.separator).1).join(" ")
 }
 
 test "it starts with the order that failed, which divides nothing" {
@@ -639,6 +639,67 @@ test "her separator keeps a Go test's subtests together" {
   expect screen.app.notice is none and shows_division(text, 6, 0)
   screen.press("e")
   expect io.read_text("case/waiting/order-2.txt") == io.read_text("case/failed/monday.txt")
+}
+
+test "a reload that finds a separator gathers her list and her undo" {
+  use_go_case()
+  var screen = open()
+  expect screen.press("")
+    .contains("This is the order of monday.txt, with each suite's tests gathered.")
+  screen.press("{down}{down} {right}}")
+  expect screen.order() == "empty card 5"
+
+  io.save("case/separator.txt", "/")
+  expect shows_division(screen.press("l"), 3, 3)
+  expect screen.listing().join(", ")
+    == "TestCart <, TestCart/empty, TestCart/full ×, TestCart/v1.5, TestPay, TestPay/card"
+  screen.press("u")
+  expect screen.export() == ["TestCart/empty", "TestCart/v1.5", "TestPay/card"]
+}
+
+test "a suite ends at the first separator, and at nothing else" {
+  replace_case("pay > card", [])
+  run = "a->b > links\ncart > uses std::vector\ncart > totals > adds\nsmoke\npay > card\n"
+  Fs.write_file("case/failed/monday.txt", run)
+  io.save("case/separator.txt", " > \r\n\r\n")
+  var screen = open()
+  text = screen.press("")
+  expect screen.app.book.suites == ["a->b", "cart", "", "pay"] and shows_division(text, 10, 0)
+  expect ["• uses std::vector ", "• totals > adds ", "(no suite)", "• smoke "].all(
+    row => text.contains(row)
+  )
+}
+
+fn use_pytest_case() {
+  replace_case("f.py::t", [
+    ("failed/a", "f.py::K::c f.py::s f.py::t"),
+    ("passed/b", "f.py::K::c f.py::t"),
+  ])
+}
+
+test "the separator decides whether a cleaner is within reach" {
+  use_pytest_case()
+  var screen = open()
+  var text = screen.press("")
+  expect text.contains(" 2 explanations ") and text.contains("No order that keeps suites together")
+
+  io.save("case/separator.txt", "::\n")
+  if each(false, true) { screen = open() } else { screen.press("l") }
+  text = screen.press("")
+  expect text.contains(" 2 explanations ") and text.contains("They differ on what cleans up.")
+  expect shows_division(screen.press(down + "]"), 1, 1) and screen.order() == "s K::c t"
+}
+
+test "a reload reports a bad separator, and keeps the list as it was" {
+  use_pytest_case()
+  if each(false, true) { io.save("case/separator.txt", "::\n") }
+  var screen = open()
+  screen.press(down + "]")
+  arranged = screen.listing()
+
+  io.save("case/separator.txt", each("", "::\n/\n", ":: \n"))
+  expect screen.press("l").contains("The screen is out of date: case/separator.txt")
+  expect screen.listing() == arranged
 }
 
 table Grouping | separator: Str? {
