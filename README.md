@@ -58,8 +58,12 @@ doesn't crash is only tested.
 - **Runs.** A run's text is read from the file with its name, in the subfolder for its status. Each
   text that's given to a casebook becomes one run, with its tests in order, and no test is made up.
   They're accepted if, and only if, each has the target just once. That every run in the folder gets
-  there is only tested, and so are the subfolders' names, splitting a file into names and finding the
-  suite in a name.
+  there is only tested, and so are the subfolders' names and splitting a file into names.
+- **The separator.** A folder that loads has the separator on the one line of its file that isn't
+  empty, and has none only if there's no such file. Each test's suite is its name up to the first
+  separator, and a name that lacks it has no suite. The same runs keep the same explanations with
+  any separator as with none. That some test's name has the separator is checked on every load. The
+  file's name is only tested, and so are that a good one is accepted, and guessing suites without it.
 - **Explanations.** Those that are kept are exactly those that no passed or failed run contradicts.
   Only what ran before the target counts, and a run that's waiting or set aside discards nothing.
   Each predicts that the target fails if the spoiler has run, and the cleaner hasn't run since.
@@ -97,6 +101,6 @@ doesn't crash is only tested.
 - The screen: its words, the order of its rows, that each number is drawn in its place, and which
   key does what.
 - That editors' backups are ignored, and stay where they are.
-- Undoing a change, and keeping your order through a reload.
+- Undoing a change, keeping your order through a reload, and gathering it if the suites change.
 - A full or failing disk, a power cut, and two copies of the program on one folder.
 - That a case of 10,000 tests works. The times and sizes above were measured by hand.

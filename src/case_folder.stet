@@ -20,6 +20,14 @@ pub fn path_of(folder: Path, status: Status, name: Str) -> Path {
 }
 
 pub fn load(folder: Path) -> Casebook {
+  // Its suites are by the separator that has just been read, and some test's name has that.
+  claim if succeeds {
+    (any read_separator(case) returned given { case == folder and given == result.separator })
+      and if result.separator is some(given) {
+        any test in result.tests { test.contains(given) }
+      }
+  }
+
   target = read_target(folder)
   separator = read_separator(folder)
   files = read_runs(folder) catch e { fail Problem { message: e.unquoted() } }
@@ -60,6 +68,17 @@ fn separator_path(folder: Path) -> Path { "{folder}/separator.txt" }
 
 // Spaces count here, unlike those around a test's name.
 fn read_separator(folder: Path) -> Text? {
+  claim if succeeds {
+    if result is some(given) {
+      any io.read_text(file, _) returned contents {
+        file == separator_path(folder)
+          and contents.lines().filter(line => line != "") == [given[..]]
+      }
+    } else {
+      any io.exists(file) returned false { file == separator_path(folder) }
+    }
+  }
+
   path = separator_path(folder)
   text = {
     // Reading a broken link also fails with `missing`, but then she did mean to give a separator.

@@ -125,6 +125,17 @@ pub fn Casebook.new(target: Str, files: [RunFile], separator: Str? = none) -> Ca
   Casebook { tests, separator, suites, suite_of, runs, explanations, conflict }
 }
 
+// The tests get the same numbers, so an explanation means the same in both casebooks.
+pub proof fn separator_changes_no_explanation(target: Str, files: [RunFile], separator: Str) {
+  claim if Casebook.new(target, files) returns guessed {
+    if Casebook.new(target, files, separator) returns separated {
+      guessed.tests == separated.tests and every one: Explanation {
+        guessed.explanations.has(one) == separated.explanations.has(one)
+      }
+    }
+  }
+}
+
 // Returns the explanations that fit the runs, and the positions of two runs that conflict.
 fn weigh(runs: [Run], target: Size) -> (Explanations, (Size, Size)?) {
   claim are_those_that_fit(result.0, runs, target) and result.0.blame.size == target

@@ -8,9 +8,20 @@ const max_shown_bytes = 200
 
 // Returns a test's suite, and the rest of its name. The suite is empty if the name has none.
 pub fn split(name: Str, separator: Str?) -> (Str, Str) {
+  claim if separator is some(given) { is_split_at_first(name, given, result.0, result.1) }
+
   chosen = separator else return guess_split(name)
   (suite, some(rest)) = name.cut_text(chosen) else return ("", name)
   (suite, rest)
+}
+
+spec fn is_split_at_first(name: [u8], separator: [u8], suite: [u8], rest: [u8]) -> Bool {
+  if any at in 0..name.size + 1 { appears_at(name, separator, at) } {
+    name == suite + separator + rest
+      and every at in 0..suite.size { not appears_at(name, separator, at) }
+  } else {
+    suite.size == 0 and rest == name
+  }
 }
 
 fn guess_split(name: Str) -> (Str, Str) {
