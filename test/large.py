@@ -1,5 +1,5 @@
 #!/usr/bin/env python3
-"""Takes the built program, $PROGRAM, through one experiment on a case with 10,000 tests."""
+"""Takes the built program, $PROGRAM, through two experiments on a case with 10,000 tests."""
 import fcntl
 import os
 import pty
@@ -57,6 +57,13 @@ try:
     # A pass leaves just the explanations that blame that suite.
     press("rp", f"{sum(n + 1 for n in range(50)):,} explanations")
     assert os.listdir("case/passed") == [name]
+
+    # This separator puts every test in one suite, so the top test can move to the very end.
+    write("case/separator.txt", ["/"])
+    press("l\x1b[B}?", "Help")
+    press("?e", "Exported")
+    with open(f"case/waiting/order-{RUN_COUNT + 2}.txt") as file:
+        assert file.read().split() == tests[51:] + tests[:51]
 
     os.write(keyboard, b"q")
     try:
