@@ -59,11 +59,11 @@ doesn't crash is only tested.
   text that's given to a casebook becomes one run, with its tests in order, and no test is made up.
   They're accepted if, and only if, each has the target just once. That every run in the folder gets
   there is only tested, and so are the subfolders' names and splitting a file into names.
-- **The separator.** A folder that loads has the separator on the one line of its file that isn't
-  empty, and has none only if there's no such file. Each test's suite is its name up to the first
-  separator, and a name that lacks it has no suite. The same runs keep the same explanations with
-  any separator as with none. That some test's name has the separator is checked on every load. The
-  file's name is only tested, and so are that a good one is accepted, and guessing suites without it.
+- **The separator.** It's the one line of its file that isn't empty, and there's none only if
+  there's no such file. Each test's suite is its name up to the first separator, and a name that
+  lacks it has no suite. The same runs keep the same explanations with any separator as with none.
+  That some test's name has the separator is checked on every load. That a good file is accepted is
+  only tested, and so are the file's name and the guess that's made without it.
 - **Explanations.** Those that are kept are exactly those that no passed or failed run contradicts.
   Only what ran before the target counts, and a run that's waiting or set aside discards nothing.
   Each predicts that the target fails if the spoiler has run, and the cleaner hasn't run since.

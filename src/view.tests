@@ -341,13 +341,26 @@ test "whatever else is waiting, the latest export gets the result" (own_names: [
   var screen = open()
   screen.press("e{right} e")
   exported = screen.app.book.file_text(screen.app.design.tests)
-  expect exported == "pay::total\ncart::add\ncart::drop\n"
+  if own_names.all(name => name.spelled().ends_with("~")) {
+    // Backups aren't waiting runs, so she started from monday's order.
+    expect exported == "cart::add\ncart::drop\npay::total\npay::tax\n"
+  } else {
+    expect exported == "pay::total\ncart::add\ncart::drop\n"
+  }
+
   if each(false, true) { screen = open() }
 
   // The last of these leaves tuesday selected, which isn't waiting.
   screen.press(each("", "l", "\t{end_key}{back_tab}") + "rp")
   entered = io.list_names("case/passed").filter(name => name != "tuesday")
   expect entered.map(name => io.read_text("case/passed/{name}")) == [exported]
+}
+
+test "an export's backup isn't the first order, and takes no result" {
+  Fs.write_file("case/waiting/order-3.txt~", "pay::total\n")
+  var screen = open()
+  expect screen.order() == "add drop new total tax"
+  expect screen.press("r").contains("No order is waiting")
 }
 
 test "while she's asked for a result, no key changes which run it goes to" {
