@@ -16,6 +16,10 @@ None.
 6. None of my runs is ever overwritten or deleted.
 7. An editor's backup changes nothing that I'm shown, and is never moved or changed.
 8. The separator never changes which explanations are kept.
+9. If any order that I could export would divide the explanations, the suggestion divides them.
+10. A suggestion keeps each suite's tests together, and is never an order whose result I've already
+    recorded.
+11. Asking for a suggestion changes no file, and discards no explanation.
 
 ## Other rules
 - She may leave tests out and move whole suites, as well as rearrange the tests in a suite.
@@ -65,3 +69,13 @@ None.
   loads again.
 - If the spoiler is in the target's suite, a cleaner from another suite can't be put between them.
   When only such cleaners are in doubt, the program says that no order can tell them apart.
+- If a failed run has nothing before the target, the verdict names the first such run in the list,
+  and says that the target needs no spoiler to fail. Only the verdict of rule 3 comes before it.
+- A suggestion depends only on the tests, their suites, and the orders that have passed and failed,
+  as last loaded. The runs' names make no difference, and there needn't have been a failure yet.
+- Of two dividing orders that it finds equally even, the program suggests the shorter.
+- A suggestion is listed as a copy of a run with that order would be. It's one change for `u`, or
+  none if her list is already just so. The selected row, the selected run and the focus stay.
+- If waiting runs have the suggestion's order up to the target, its notice names the last of them in
+  the list. The number of tests in the notice has commas, as in "2,930 tests".
+- While the screen is out of date or a dialog is open, `s` does nothing and adds no notice.
