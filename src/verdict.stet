@@ -1,14 +1,16 @@
 // What the runs so far amount to.
 part proofs/verdict
 
-import ./casebook { Casebook, is_conflict_in, lead_up }
+import ./casebook { Casebook, Run, is_conflict_in, lead_up }
 import ./explanations { Explanation, Explanations, leaves_spoiled }
 import ./order
 
 pub type Verdict =
   // The runs at these positions have the same order and different results.
   | not_the_order(Size, Size)
-  // No runs conflict, but every explanation is contradicted.
+  // The run at this position is the first in which the target failed with nothing before it.
+  | needs_no_spoiler(Size)
+  // Neither of those, but every explanation is contradicted.
   | unexplained
   | never_failed
   | several_suspects(count: Size)
@@ -23,9 +25,11 @@ spec fn Verdict.is_true_of(self, book: Casebook) -> Bool {
   kept = book.explanations
   is_consistent = is_conflict_in(none, book.runs, book.tests.size - 1)
   has_failed = any run in book.runs { run.status is :failed }
-  needs_cause = is_consistent and has_failed
+  first_alone = book.runs.find_where(run => has_failed_alone(run, book.tests.size - 1))
+  needs_cause = is_consistent and has_failed and first_alone is none
   match self {
     :not_the_order(first, second) => is_conflict_in((first, second), book.runs, book.tests.size - 1)
+    :needs_no_spoiler(at) => is_consistent and first_alone == at
     :never_failed => is_consistent and not has_failed
     :unexplained => needs_cause and kept.listed().size == 0
     :several_suspects(count) =>
@@ -36,6 +40,10 @@ spec fn Verdict.is_true_of(self, book: Casebook) -> Bool {
       needs_cause and differ_only_on_cleaner(kept, spoiler) and not can_be_told_apart(book)
     :solved(explanation) => needs_cause and kept.listed() == [explanation]
   }
+}
+
+spec fn has_failed_alone(run: Run, target: Int) -> Bool {
+  run.status is :failed and lead_up(run.tests, target).size == 0
 }
 
 spec fn differ_only_on_cleaner(kept: Explanations, spoiler: Size) -> Bool {
@@ -69,6 +77,12 @@ pub fn of(book: Casebook) -> Verdict {
 
   if book.conflict is some((first, second)) { return :not_the_order(first, second) }
   if not book.runs.any(run => run.status is :failed) { return :never_failed }
+
+  alone = book.runs.find_where(run => {
+    run.status is :failed and casebook.before_target(run.tests, book.target()).is_empty()
+  })
+
+  if alone is some(at) { return :needs_no_spoiler(at) }
 
   first = book.explanations.get(0) else return :unexplained
   suspect_count = book.explanations.blame.count(blame => blame > 0)
@@ -112,6 +126,7 @@ pub fn Verdict.describe(self, book: Casebook) -> Text {
       extent = if one.tests == other.tests { "" } else { " up to the target" }
       "Order alone can't explain the failure: {one.name} {one.status.label} and {other.name} {other.status.label} with the same order{extent}."
     }
+    :needs_no_spoiler(at) => "{book.short_name(book.target())} failed in {book.runs[at].name} with nothing before it, so it needs no spoiler to fail."
     :unexplained => "No one spoiler with at most one cleaner fits all of these runs. More tests may be involved, or a result may be wrong."
     :never_failed => "No recorded run has failed yet, so there may be nothing to explain."
     :several_suspects(count) => "{count.with_commas()} tests could be the spoiler."

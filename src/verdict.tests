@@ -17,7 +17,22 @@ test "the same order with both results can't be explained by order" {
 
 test "two spoilers are unexplained, though order may be the cause" {
   expect of(book_of([(:failed, "a pay::total"), (:failed, "b pay::total")])) == :unexplained
-  expect of(book_of([(:failed, "pay::total")])) == :unexplained
+}
+
+test "a failure with nothing before the target needs no spoiler" {
+  expect of(book_of([(:failed, "pay::total")])) == :needs_no_spoiler(0)
+  expect said([(:failed, "a pay::total"), (:failed, "pay::total a"), (:failed, "pay::total")])
+    == "pay::total failed in run-2 with nothing before it, so it needs no spoiler to fail."
+}
+
+test "only a failed run shows that no spoiler is needed, and a conflict still comes first" {
+  other = each(Status.passed, :waiting, :set_aside)
+  expect of(book_of([(other, "pay::total"), (:failed, "a pay::total")])) is :solved(_)
+  expect of(book_of([
+    (:failed, "pay::total"),
+    (:failed, "a pay::total"),
+    (:passed, "a pay::total"),
+  ])) == :not_the_order(1, 2)
 }
 
 test "nobody is blamed before a run has failed" {

@@ -63,7 +63,10 @@ pub fn show(edit app: App) {
 fn summary(app: App) {
   ui.text("Why does {app.book.short_name(app.book.target())} fail?", style: Style { bold: true })
   style = match app.verdict {
-    :not_the_order(_, _) | :unexplained => Style { color: :yellow, bold: true }
+    :not_the_order(_, _) | :needs_no_spoiler(_) | :unexplained => Style {
+      color: :yellow,
+      bold: true,
+    }
     :solved(_) | :cleaner_unknown(_) | :cleaner_out_of_reach(_) => Style { color: :cyan }
     :never_failed | :several_suspects(_) => Style {}
   }

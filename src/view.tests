@@ -576,7 +576,8 @@ test "a case whose only test is the target can be used" {
   io.remove_tree("case/passed")
   io.save("case/failed/monday", "pay::total\n")
   var screen = open()
-  expect screen.press("n] \t\r\t\rerf").contains("No one spoiler with at most one cleaner fits")
+  expect screen.press("n] \t\r\t\rerf")
+    .contains("pay::total failed in monday with nothing before it")
 }
 
 test "an editor's backup discards no explanations, though a copy by another name does" {
