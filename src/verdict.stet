@@ -1,9 +1,7 @@
 // What the runs so far amount to.
-part proofs/verdict
-
 import ./casebook { Casebook, Run, is_conflict_in, lead_up }
-import ./explanations { Explanation, Explanations, leaves_spoiled }
-import ./order
+import ./dividing { can_be_told_apart, differ_only_on_cleaner }
+import ./explanations { Explanation }
 
 pub type Verdict =
   // The runs at these positions have the same order and different results.
@@ -46,31 +44,6 @@ spec fn has_failed_alone(run: Run, target: Int) -> Bool {
   run.status is :failed and lead_up(run.tests, target).size == 0
 }
 
-spec fn differ_only_on_cleaner(kept: Explanations, spoiler: Size) -> Bool {
-  kept.listed().size > 1 and every one: Explanation {
-    if kept.has(one) { one.spoiler == spoiler }
-  }
-}
-
-spec fn can_be_told_apart(book: Casebook) -> Bool {
-  any tests: List<Size> { could_be_exported(tests, book) and divides(tests, book) }
-}
-
-spec fn could_be_exported(tests: [Size], book: Casebook) -> Bool {
-  tests.has(book.target())
-    and order.has_no_repeats(tests)
-    and order.keeps_suites_together(tests, book.suite_of)
-}
-
-// One explanation predicts a failure for this order, and another a pass.
-spec fn divides(tests: [Size], book: Casebook) -> Bool {
-  earlier = lead_up(tests, book.target())
-  (any one: Explanation { book.explanations.has(one) and leaves_spoiled(one, earlier) })
-    and any one: Explanation {
-      book.explanations.has(one) and not leaves_spoiled(one, earlier)
-    }
-}
-
 pub fn of(book: Casebook) -> Verdict {
   claim (result is :not_the_order(_, _)) == (book.conflict is not none)
   claim result.is_true_of(book)
@@ -89,34 +62,12 @@ pub fn of(book: Casebook) -> Verdict {
   if suspect_count > 1 { return :several_suspects(suspect_count) }
   if book.explanations.count() == 1 { return :solved(first) }
 
-  proof one_suspect_has_all_the_blame(book.explanations, first)
-  if has_cleaner_to_try(book, first.spoiler) {
+  proof dividing.one_suspect_has_all_the_blame(book.explanations, first)
+  if dividing.cleaner_to_try(book, first.spoiler) is not none {
     :cleaner_unknown(first.spoiler)
   } else {
     :cleaner_out_of_reach(first.spoiler)
   }
-}
-
-// A cleaner is tried by running it between the spoiler and the target. If those two share a suite,
-// only a test of that suite can go there.
-fn has_cleaner_to_try(book: Casebook, spoiler: Size) -> Bool {
-  proved require differ_only_on_cleaner(book.explanations, spoiler)
-  claim result == can_be_told_apart(book)
-
-  home = book.suite_of[book.target()]
-  for cleaner, suite in book.suite_of {
-    invariant every other: Size {
-      if other < cleaner { not is_cleaner_to_try(book, spoiler, other) }
-    }
-
-    fits_between = book.suite_of[spoiler] != home or suite == home
-    if fits_between and book.explanations.has(Explanation { spoiler, cleaner }) {
-      proof trying_a_cleaner_divides(book, spoiler, cleaner)
-      return true
-    }
-  }
-
-  false
 }
 
 pub fn Verdict.describe(self, book: Casebook) -> Text {

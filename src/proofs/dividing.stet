@@ -1,5 +1,5 @@
 // Why some order tells the explanations apart just when a cleaner fits after the spoiler.
-part of verdict
+part of dividing
 
 spec fn is_cleaner_to_try(book: Casebook, spoiler: Size, cleaner: Size) -> Bool {
   home = book.suite_of.get(book.target())
@@ -7,7 +7,7 @@ spec fn is_cleaner_to_try(book: Casebook, spoiler: Size, cleaner: Size) -> Bool 
     and (book.suite_of.get(spoiler) != home or book.suite_of.get(cleaner) == home)
 }
 
-proof fn one_suspect_has_all_the_blame(kept: Explanations, first: Explanation) {
+pub proof fn one_suspect_has_all_the_blame(kept: Explanations, first: Explanation) {
   require kept.has(first), kept.blame.count(blame => blame > 0) <= 1
   claim every one: Explanation {
     if kept.has(one) { one.spoiler == first.spoiler }

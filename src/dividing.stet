@@ -1,0 +1,53 @@
+// Whether an order that she could export would divide the explanations.
+part proofs/dividing
+
+import ./casebook { Casebook, lead_up }
+import ./explanations { Explanation, Explanations, leaves_spoiled }
+import ./order
+
+pub spec fn differ_only_on_cleaner(kept: Explanations, spoiler: Size) -> Bool {
+  kept.listed().size > 1 and every one: Explanation {
+    if kept.has(one) { one.spoiler == spoiler }
+  }
+}
+
+pub spec fn can_be_told_apart(book: Casebook) -> Bool {
+  any tests: List<Size> { could_be_exported(tests, book) and divides(tests, book) }
+}
+
+pub spec fn could_be_exported(tests: [Size], book: Casebook) -> Bool {
+  tests.has(book.target())
+    and order.has_no_repeats(tests)
+    and order.keeps_suites_together(tests, book.suite_of)
+}
+
+// One explanation predicts a failure for this order, and another a pass.
+pub spec fn divides(tests: [Size], book: Casebook) -> Bool {
+  earlier = lead_up(tests, book.target())
+  (any one: Explanation { book.explanations.has(one) and leaves_spoiled(one, earlier) })
+    and any one: Explanation {
+      book.explanations.has(one) and not leaves_spoiled(one, earlier)
+    }
+}
+
+// A cleaner is tried by running it between the spoiler and the target. If those two share a suite,
+// only a test of that suite can go there.
+pub fn cleaner_to_try(book: Casebook, spoiler: Size) -> Size? {
+  proved require differ_only_on_cleaner(book.explanations, spoiler)
+  claim (result is not none) == can_be_told_apart(book)
+
+  home = book.suite_of[book.target()]
+  for cleaner, suite in book.suite_of {
+    invariant every other: Size {
+      if other < cleaner { not is_cleaner_to_try(book, spoiler, other) }
+    }
+
+    fits_between = book.suite_of[spoiler] != home or suite == home
+    if fits_between and book.explanations.has(Explanation { spoiler, cleaner }) {
+      proof trying_a_cleaner_divides(book, spoiler, cleaner)
+      return cleaner
+    }
+  }
+
+  none
+}
