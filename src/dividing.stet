@@ -30,6 +30,18 @@ pub spec fn divides(tests: [Size], book: Casebook) -> Bool {
     }
 }
 
+// Returns a short order that divides the explanations, however unevenly, if any order does.
+pub fn simplest(book: Casebook) -> List<Size>? {
+  if book.explanations.count() < 2 { return none }
+
+  first = book.explanations.get(0) else panic("there are several")
+  if book.explanations.blame.count(blame => blame > 0) > 1 { return [first.spoiler, book.target()] }
+
+  proof one_suspect_has_all_the_blame(book.explanations, first)
+  cleaner = try cleaner_to_try(book, first.spoiler)
+  [first.spoiler, cleaner, book.target()]
+}
+
 // A cleaner is tried by running it between the spoiler and the target. If those two share a suite,
 // only a test of that suite can go there.
 pub fn cleaner_to_try(book: Casebook, spoiler: Size) -> Size? {

@@ -33,3 +33,55 @@ pub fn survivors(count: Size, runs: [Evidence]) -> List<Explanation> {
     runs.all(run => play(explanation, run.earlier) == run.outcome)
   })
 }
+
+pub fn is_together(tests: [Size], suite_of: [Size]) -> Bool {
+  var visited = tests.map(test => suite_of[test])
+  visited.dedup()
+  visited.size == Set.of(visited).size
+}
+
+// A case. The target is the last test in `suite_of`, and `kept` is what the runs leave.
+pub data Case { suite_of: List<Size>, runs: List<Evidence>, kept: List<Explanation> }
+
+pub fn Case.new(suite_of: [Size], runs: [Evidence]) -> Case {
+  Case { suite_of, runs, kept: survivors(suite_of.size - 1, runs) }
+}
+
+// Whether she could export this order, and it ends with the target.
+pub fn Case.allows(self, tests: [Size]) -> Bool {
+  tests.last() == @suite_of.size - 1
+    and Set.of(tests).size == tests.size
+    and is_together(tests, @suite_of)
+}
+
+// Every order that it allows. Tests after the target would change no prediction.
+pub fn Case.orders(self) -> List<List<Size>> {
+  var orders: List<List<Size>> = [[@suite_of.size - 1]]
+  for test in 0..@suite_of.size - 1 {
+    for shorter in copy orders {
+      for at in 0..shorter.size { orders.push(shorter[..at] + [test] + shorter[at..]) }
+    }
+  }
+
+  orders.filter(tests => @allows(tests))
+}
+
+// This and the rest take an order that ends with the target.
+pub fn Case.predictions(self, tests: [Size]) -> List<Outcome> {
+  @kept.map(explanation => play(explanation, tests[..tests.size - 1]))
+}
+
+pub fn Case.smaller_side(self, tests: [Size]) -> Int {
+  failing = @predictions(tests).count(outcome => outcome is :failed)
+  min(failing, @kept.size - failing)
+}
+
+pub fn Case.best_smaller_side(self) -> Int {
+  @orders().map(tests => @smaller_side(tests)).max() else panic("the target can run alone")
+}
+
+pub fn Case.needs_every_test(self, tests: [Size]) -> Bool {
+  tests[..tests.size - 1].all(left_out => {
+    @predictions(tests.filter(test => test != left_out)) != @predictions(tests)
+  })
+}
