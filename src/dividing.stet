@@ -42,20 +42,24 @@ pub fn simplest(book: Casebook) -> List<Size>? {
   [first.spoiler, cleaner, book.target()]
 }
 
-// A cleaner is tried by running it between the spoiler and the target. If those two share a suite,
-// only a test of that suite can go there.
+// If the spoiler and the target share a suite, only a test of that suite can run between them.
+pub fn fits_between(book: Casebook, spoiler: Size, cleaner: Size) -> Bool {
+  home = book.suite_of[book.target()]
+  book.suite_of[spoiler] != home or book.suite_of[cleaner] == home
+}
+
+// A cleaner is tried by running it between the spoiler and the target.
 pub fn cleaner_to_try(book: Casebook, spoiler: Size) -> Size? {
   proved require differ_only_on_cleaner(book.explanations, spoiler)
   claim (result is not none) == can_be_told_apart(book)
 
-  home = book.suite_of[book.target()]
-  for cleaner, suite in book.suite_of {
+  for cleaner in 0..book.tests.size {
     invariant every other: Size {
       if other < cleaner { not is_cleaner_to_try(book, spoiler, other) }
     }
 
-    fits_between = book.suite_of[spoiler] != home or suite == home
-    if fits_between and book.explanations.has(Explanation { spoiler, cleaner }) {
+    if fits_between(book, spoiler, cleaner)
+        and book.explanations.has(Explanation { spoiler, cleaner }) {
       proof trying_a_cleaner_divides(book, spoiler, cleaner)
       return cleaner
     }

@@ -85,3 +85,26 @@ pub fn Case.needs_every_test(self, tests: [Size]) -> Bool {
     @predictions(tests.filter(test => test != left_out)) != @predictions(tests)
   })
 }
+
+// The first check that applies and has no result, with its number in the list of three.
+pub fn Case.next_check(self) -> (Int, List<Size>)? {
+  target = @suite_of.size - 1
+  var checks = List<(Int, List<Size>)>()
+  for one in @kept { checks.push((1, [one.spoiler, target])) }
+  if @kept is [one] and one.cleaner is some(cleaner) {
+    checks.push((2, [one.spoiler, cleaner, target]))
+  }
+
+  checks.push((3, [target]))
+  checks.first_where(((_, tests)) => @allows(tests) and not @has_result(tests))
+}
+
+pub fn Case.has_result(self, tests: [Size]) -> Bool {
+  @runs.any(run => run.earlier == tests[..tests.size - 1])
+}
+
+pub fn Case.has_conflict(self) -> Bool {
+  @runs.any(
+    one => @runs.any(other => one.earlier == other.earlier and one.outcome != other.outcome)
+  )
+}
