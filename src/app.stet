@@ -4,6 +4,7 @@ import ./casebook { Casebook, Run, Status }
 import ./design { Design, is_order_for }
 import ./explanations { Explanation }
 import ./order { Item, Move, Order }
+import ./suggestion
 import ./verdict { Verdict }
 
 // A message that stays until the next key.
@@ -133,6 +134,15 @@ fn copy_notice(run: Run, copied: [Size]) -> Notice {
   if first_turns != run.tests { text.add(", with only each test's first turn") }
   if copied != first_turns { text.add(", with each suite's tests gathered") }
   Notice { text: "{text}." }
+}
+
+pub fn App.suggest(edit self) {
+  // A list that's out of date may lack a result that she has entered.
+  if @load_problem is not none { return }
+
+  suggested = suggestion.of(@book.value)
+  if suggested is :run(experiment) { @set_order(order_like(@book.value, experiment.tests)) }
+  @notice = Notice { text: suggested.describe(@book.value) }
 }
 
 pub fn App.undo(edit self) {

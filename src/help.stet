@@ -11,6 +11,7 @@ const keys: List<(Text, Text)> = [
   ("[ ]", "move a test in its suite, or a whole suite (also Shift-↑ ↓)"),
   ("\{ }", "move it to the top or the bottom"),
   ("Space", "leave it out (×), or put it back"),
+  ("s", "suggest an order that divides the explanations, or a check"),
   ("u", "undo the last change to the order"),
   ("e", "export the order"),
   ("r", "enter its result, or in the list of runs, correct one"),

@@ -44,6 +44,7 @@ pub fn show(edit app: App) {
   division(app.design.total)
   explanations_panel(edit app)
   messages(app)
+  if ui.is_pressed(:char('s'), help: "suggest") { app.suggest() }
   if ui.is_pressed(:char('e'), help: "export") { app.export() }
   if ui.is_pressed(:char('r'), help: "result") {
     app.ask_for_result(may_correct: ui.has_focus("runs"))
