@@ -313,6 +313,21 @@ fn Explanations.tally_each_spoiler(self, earlier: [Size]) -> List<Tally> {
   by_spoiler
 }
 
+// Leaves out tests until leaving out any other would change a prediction. A test is needed if it
+// spoils the target in some explanation, or cleans up after an earlier test that's needed.
+pub fn Explanations.without_needless(self, earlier: [Size]) -> List<Size> {
+  by_spoiler = @tally_each_spoiler(earlier)
+  var needed = List<Size>(), cleaners = BitSet.new()
+  for test in earlier {
+    if by_spoiler[test].failing > 0 or cleaners.has(test) {
+      needed.push(test)
+      cleaners.add_all(@suspects[test].cleaners)
+    }
+  }
+
+  needed
+}
+
 fn all_untried(test_count: Size) -> List<Suspect> {
   claim result.size == test_count
   claim every spoiler, suspect in result { suspect.is_untried(spoiler, test_count) }

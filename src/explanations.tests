@@ -83,3 +83,13 @@ test "the true explanation survives, among more tests than one word has bits" {
     expect Explanations.fitting(count, runs).has(truth)
   }
 }
+
+test "leaving out needless tests changes no prediction, and leaving out any more does" {
+  runs = [failed([0, 1, 2]), passed([0, 1, 2, 3]), failed([2, 1])].first_items(each(0..=3))
+  case = model.Case.new([0, 0, 0, 0, 0], runs)
+  kept = Explanations.fitting(4, runs)
+  for tests in case.orders() {
+    needed = kept.without_needless(tests[..tests.size - 1]) + [4]
+    expect case.predictions(needed) == case.predictions(tests) and case.needs_every_test(needed)
+  }
+}

@@ -1,6 +1,7 @@
 // What she should run next. Her own order plays no part in it.
 import ./casebook { Casebook, Run, before_target }
 import ./dividing
+import ./halving
 
 // A check confirms what's left once no order divides the explanations.
 pub type Purpose = divide | check_spoiler | check_cleaner | check_target
@@ -16,7 +17,7 @@ pub type Suggestion =
 
 pub fn of(book: Casebook) -> Suggestion {
   if book.conflict is not none { return :not_the_order }
-  if dividing.simplest(book) is some(tests) { return :run(Experiment { purpose: :divide, tests }) }
+  if halving.even_order(book) is some(tests) { return :run(Experiment { purpose: :divide, tests }) }
 
   for check in checks(book) {
     if not has_result(check.tests, book) { return :run(check) }
