@@ -1,5 +1,6 @@
 import random
 import ./casebook { Status }
+import ./model
 import ./samples { book_of, spelled }
 
 // The suggested order, if there is one, and then the notice.
@@ -72,4 +73,21 @@ test "waiting and set-aside runs, and the runs' names, change no suggestion" (se
 
   rng.shuffle(edit runs)
   expect of(book_of(runs.map(run => (run.0, run.1[..])))) == of(book)
+}
+
+// slow/every_truth.stet tries all of the explanations.
+test "600 tests take at most 22 results" {
+  set_time_limit(120s)
+  named = List.filled_by(599, at => "{if at < 585 { "suite_{at / 15}" } else { "pay" }}::test_{at}")
+  var runs: List<(Status, Text)> = [(:failed, "{named.join(" ")} {samples.target}")]
+  var book = book_of([(:failed, runs[0].1)])
+  expect book.explanations.count() == 179_700
+
+  truth = book.explanations.get(each(0, 1, 77_777, 179_699)) else panic("it's in range")
+  while of(book) is :run(Experiment { purpose: :divide, tests }) {
+    has_failed = model.play(truth, tests[..tests.size - 1]) is :failed
+    runs.push((if has_failed { :failed } else { :passed }, spelled(tests, book)))
+    book = book_of(runs.map(run => (run.0, run.1[..])))
+    expect runs.size <= 1 + 22 and book.explanations.has(truth)
+  }
 }

@@ -1,5 +1,5 @@
 #!/usr/bin/env python3
-"""Takes the built program, $PROGRAM, through two experiments on a case with 10,000 tests."""
+"""Takes the built program, $PROGRAM, through some experiments on a case with 10,000 tests."""
 import fcntl
 import os
 import pty
@@ -46,6 +46,11 @@ def press(keys, expected):
 
 try:
     press("", f"{explanation_count:,} explanations")
+
+    # Take a suggestion and undo it, while there are the most explanations to divide.
+    press("s", "that divides the explanations.")
+    press("u?", "Help")
+    os.write(keyboard, b"?")
 
     # Move the first suite down past 20 others, and then to the end, after the target.
     press("]" * 20 + "}?", "Help")
