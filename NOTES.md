@@ -73,7 +73,8 @@ None.
   and says that the target needs no spoiler to fail. Only the verdict of rule 3 comes before it.
 - A suggestion depends only on the tests, their suites, and the orders that have passed and failed,
   as last loaded. The runs' names make no difference, and there needn't have been a failure yet.
-- Of two dividing orders that it finds equally even, the program suggests the shorter.
+- Of two dividing orders that it finds equally even, the program suggests the shorter. It stops
+  looking once the smaller side has 49% of the explanations.
 - A suggestion is listed as a copy of a run with that order would be. It's one change for `u`, or
   none if her list is already just so. The selected row, the selected run and the focus stay.
 - If waiting runs have the suggestion's order up to the target, its notice names the last of them in

@@ -17,10 +17,15 @@ import ./casebook { Casebook }
 import ./dividing
 import ./order { Order }
 
+// A smaller side this large ends the search. A better one may take thousands more tests.
+const near_even_percent = 49
+
 // Returns an order that ends with the target, or none if no order divides the explanations.
 pub fn even_order(book: Casebook) -> List<Size>? {
   var best = try dividing.simplest(book)
   for lineup in lineups(book) {
+    if 100 * smaller_side(best, book) >= near_even_percent * book.explanations.count() { break }
+
     for earlier in nearest_to_half(lineup, book) {
       tests = book.explanations.without_needless(earlier) + [book.target()]
       if (smaller_side(tests, book), -tests.size) > (smaller_side(best, book), -best.size) {
