@@ -137,11 +137,30 @@ fn copy_notice(run: Run, copied: [Size]) -> Notice {
 }
 
 pub fn App.suggest(edit self) {
+  claim never uses files
+  claim identical(@book.value, (old @book).value)
+
+  // Her order becomes exactly the suggestion. If there's none, only the notice changes.
+  claim if @load_problem is none and suggestion.of(@book.value) is :run(experiment) {
+    @design.tests == experiment.tests
+  } else {
+    identical(self, App { ..old self, notice: @notice })
+  }
+
   // A list that's out of date may lack a result that she has entered.
   if @load_problem is not none { return }
 
   suggested = suggestion.of(@book.value)
-  if suggested is :run(experiment) { @set_order(order_like(@book.value, experiment.tests)) }
+  if suggested is :run(experiment) {
+    @set_order(order_like(@book.value, experiment.tests))
+    proof order.tidy_run_is_followed(
+      experiment.tests,
+      @book.suite_of,
+      @book.suites.size,
+      @book.target(),
+    )
+  }
+
   @notice = Notice { text: suggested.describe(@book.value) }
 }
 
@@ -152,6 +171,7 @@ pub fn App.undo(edit self) {
 // The cursor stays on its test or suite.
 fn App.set_order(edit self, take arranged: Order) {
   proved require is_order_for(@book.value, arranged)
+  claim @design.tests == arranged.tests()
 
   if arranged.items() == @design.order.items() and arranged.tests() == @design.tests { return }
 

@@ -57,6 +57,7 @@ spec fn blamed_in(suite: Size, book: Casebook, end: Size) -> List<Explanation> {
 pub fn Design.new(book: Casebook, take arranged: Order) -> Design {
   proved require is_order_for(book, arranged)
   claim identical(result.order, arranged) and result.is_for(book)
+  claim result.tests == arranged.tests()
 
   tests = arranged.tests()
   earlier = copy casebook.before_target(tests, book.target())

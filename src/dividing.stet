@@ -2,7 +2,7 @@
 part proofs/dividing
 
 import ./casebook { Casebook, lead_up }
-import ./explanations { Explanation, Explanations, leaves_spoiled }
+import ./explanations { Explanation, Explanations, Tally, is_tally_of, leaves_spoiled }
 import ./order
 
 pub spec fn differ_only_on_cleaner(kept: Explanations, spoiler: Size) -> Bool {
@@ -21,6 +21,10 @@ pub spec fn could_be_exported(tests: [Size], book: Casebook) -> Bool {
     and order.keeps_suites_together(tests, book.suite_of)
 }
 
+pub spec fn could_be_suggested(tests: [Size], book: Casebook) -> Bool {
+  could_be_exported(tests, book) and tests.last() == book.target()
+}
+
 // One explanation predicts a failure for this order, and another a pass.
 pub spec fn divides(tests: [Size], book: Casebook) -> Bool {
   earlier = lead_up(tests, book.target())
@@ -32,10 +36,16 @@ pub spec fn divides(tests: [Size], book: Casebook) -> Bool {
 
 // Returns a short order that divides the explanations, however unevenly, if any order does.
 pub fn simplest(book: Casebook) -> List<Size>? {
+  claim (result is not none) == can_be_told_apart(book)
+  claim if result is some(tests) { could_be_suggested(tests, book) and divides(tests, book) }
+
   if book.explanations.count() < 2 { return none }
 
   first = book.explanations.get(0) else panic("there are several")
-  if book.explanations.blame.count(blame => blame > 0) > 1 { return [first.spoiler, book.target()] }
+  if book.explanations.blame.count(blame => blame > 0) > 1 {
+    proof one_of_several_suspects_divides(book, first)
+    return [first.spoiler, book.target()]
+  }
 
   proof one_suspect_has_all_the_blame(book.explanations, first)
   cleaner = try cleaner_to_try(book, first.spoiler)
@@ -52,6 +62,10 @@ pub fn fits_between(book: Casebook, spoiler: Size, cleaner: Size) -> Bool {
 pub fn cleaner_to_try(book: Casebook, spoiler: Size) -> Size? {
   proved require differ_only_on_cleaner(book.explanations, spoiler)
   claim (result is not none) == can_be_told_apart(book)
+  claim if result is some(cleaner) {
+    could_be_suggested([spoiler, cleaner, book.target()], book)
+      and divides([spoiler, cleaner, book.target()], book)
+  }
 
   for cleaner in 0..book.tests.size {
     invariant every other: Size {

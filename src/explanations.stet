@@ -313,9 +313,22 @@ fn Explanations.tally_each_spoiler(self, earlier: [Size]) -> List<Tally> {
   by_spoiler
 }
 
+// All of its tests are in `whole`, and any two of them are there in the same order.
+pub spec fn is_part_of(part: [Size], whole: [Size]) -> Bool {
+  (every test in part { whole.has(test) }) and every second in 0..part.size {
+    every first in 0..second { runs_before(part[first], part[second], whole) }
+  }
+}
+
+spec fn runs_before(test: Size, other: Size, tests: [Size]) -> Bool {
+  any second in 0..tests.size { tests[second] == other and tests[..second].has(test) }
+}
+
 // Leaves out tests until leaving out any other would change a prediction. A test is needed if it
 // spoils the target in some explanation, or cleans up after an earlier test that's needed.
 pub fn Explanations.without_needless(self, earlier: [Size]) -> List<Size> {
+  claim is_part_of(result, earlier)
+
   by_spoiler = @tally_each_spoiler(earlier)
   var needed = List<Size>(), cleaners = BitSet.new()
   for test in earlier {

@@ -1,6 +1,6 @@
 // What she should run next. Her own order plays no part in it.
-import ./casebook { Casebook, Run, before_target }
-import ./dividing
+import ./casebook { Casebook, Run, before_target, lead_up }
+import ./dividing { can_be_told_apart, could_be_suggested, divides }
 import ./halving
 
 // A check confirms what's left once no order divides the explanations.
@@ -15,7 +15,21 @@ pub type Suggestion =
   // The same order has both passed and failed.
   | not_the_order
 
+spec fn is_recorded(tests: [Size], book: Casebook) -> Bool {
+  any run in book.runs {
+    run.status is :passed | :failed
+      and lead_up(run.tests, book.target()) == lead_up(tests, book.target())
+  }
+}
+
 pub fn of(book: Casebook) -> Suggestion {
+  claim (result is :not_the_order) == (book.conflict is not none)
+  claim (result is :run(Experiment { purpose: :divide, .. })) == can_be_told_apart(book)
+  claim if result is :run(Experiment { purpose: :divide, tests }) { divides(tests, book) }
+  claim if result is :run(experiment) {
+    could_be_suggested(experiment.tests, book) and not is_recorded(experiment.tests, book)
+  }
+
   if book.conflict is not none { return :not_the_order }
   if halving.even_order(book) is some(tests) { return :run(Experiment { purpose: :divide, tests }) }
 
@@ -28,6 +42,10 @@ pub fn of(book: Casebook) -> Suggestion {
 
 // The checks that apply, in turn. With no order to divide them, the explanations have one spoiler.
 fn checks(book: Casebook) -> List<Experiment> {
+  claim every check in result {
+    check.purpose is not :divide and could_be_suggested(check.tests, book)
+  }
+
   target = book.target()
   var found = List<Experiment>()
   if book.explanations.get(0) is some(first) {
@@ -44,6 +62,8 @@ fn checks(book: Casebook) -> List<Experiment> {
 }
 
 fn has_result(tests: [Size], book: Casebook) -> Bool {
+  claim result == is_recorded(tests, book)
+
   book.runs.any(run => run.status.outcome is not none and has_order(run, tests, book.target()))
 }
 

@@ -21,6 +21,8 @@ proof fn trying_a_cleaner_divides(book: Casebook, spoiler: Size, cleaner: Size) 
   require differ_only_on_cleaner(book.explanations, spoiler),
     is_cleaner_to_try(book, spoiler, cleaner)
   claim can_be_told_apart(book)
+  claim could_be_exported([spoiler, cleaner, book.target()], book)
+    and divides([spoiler, cleaner, book.target()], book)
 
   tried = Explanation { spoiler, cleaner }
   listed = book.explanations.listed()
@@ -30,4 +32,45 @@ proof fn trying_a_cleaner_divides(book: Casebook, spoiler: Size, cleaner: Size) 
 
   // The rival has another cleaner or none, so it predicts a failure.
   prove could_be_exported(tests, book) and divides(tests, book)
+}
+
+// Run just one suspect and the target. Only the explanations that blame it fail.
+proof fn one_of_several_suspects_divides(book: Casebook, tried: Explanation) {
+  require book.explanations.has(tried), book.explanations.blame.count(blame => blame > 0) > 1
+  claim can_be_told_apart(book) and divides([tried.spoiler, book.target()], book)
+
+  kept = book.explanations
+  other = another_suspect(kept.blame, tried.spoiler)
+  rival = kept.blaming(other)[0]
+  prove kept.blaming(other).has(rival)
+  tests: List<Size> = [tried.spoiler, book.target()]
+  prove lead_up(tests, book.target()) == [tried.spoiler]
+  prove leaves_spoiled(tried, lead_up(tests, book.target()))
+  prove kept.has(rival) and not leaves_spoiled(rival, lead_up(tests, book.target()))
+  prove could_be_exported(tests, book) and divides(tests, book)
+}
+
+spec fn another_suspect(blame: [Size], suspect: Size) -> Size {
+  require suspect < blame.size, blame.count(amount => amount > 0) > 1
+  claim result < blame.size and result != suspect and blame[result] > 0
+
+  blame[..suspect].find_where(amount => amount > 0)
+    else suspect + 1 + (blame[suspect + 1..].find_where(amount => amount > 0) else 0)
+}
+
+// An order divides the explanations just when neither of its counts is 0.
+pub proof fn tally_shows_division(tally: Tally, tests: [Size], book: Casebook) {
+  require is_tally_of(tally, book.explanations.listed(), lead_up(tests, book.target()))
+  claim (tally.failing > 0 and tally.passing > 0) == divides(tests, book)
+
+  listed = book.explanations.listed()
+  earlier = lead_up(tests, book.target())
+  count_range(listed, one => leaves_spoiled(one, earlier))
+  if listed.find_where(one => leaves_spoiled(one, earlier)) is some(at) {
+    prove book.explanations.has(listed[at])
+  }
+
+  if listed.find_where(one => not leaves_spoiled(one, earlier)) is some(at) {
+    prove book.explanations.has(listed[at])
+  }
 }
