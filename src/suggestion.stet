@@ -1,9 +1,11 @@
 // What she should run next. Her own order plays no part in it.
 import ./casebook { Casebook, Run, before_target, lead_up }
 import ./dividing { can_be_told_apart, could_be_suggested, divides }
+import ./explanations { Explanation }
 import ./halving
+import ./order
 
-// A check confirms what's left once no order divides the explanations.
+// In order of preference. A check confirms what's left once no order divides the explanations.
 pub type Purpose = divide | check_spoiler | check_cleaner | check_target
 
 // `tests` ends with the target.
@@ -14,6 +16,21 @@ pub type Suggestion =
   | nothing_left
   // The same order has both passed and failed.
   | not_the_order
+
+spec fn is_check(check: Experiment, book: Casebook) -> Bool {
+  kept = book.explanations
+  match check.purpose {
+    :divide => false
+    :check_spoiler => any one: Explanation {
+      kept.has(one) and check.tests == [one.spoiler, book.target()]
+    }
+    :check_cleaner => kept.listed() is [one]
+      and one.cleaner is some(cleaner)
+      and check.tests == [one.spoiler, cleaner, book.target()]
+      and order.keeps_suites_together(check.tests, book.suite_of)
+    :check_target => check.tests == [book.target()]
+  }
+}
 
 spec fn is_recorded(tests: [Size], book: Casebook) -> Bool {
   any run in book.runs {
@@ -30,6 +47,17 @@ pub fn of(book: Casebook) -> Suggestion {
     could_be_suggested(experiment.tests, book) and not is_recorded(experiment.tests, book)
   }
 
+  // Otherwise it's a check, and no check that's still to be run comes before it.
+  claim if result is :run(experiment) {
+    experiment.purpose is :divide or is_check(experiment, book)
+  }
+
+  claim every check: Experiment {
+    if book.conflict is none and is_check(check, book) and not is_recorded(check.tests, book) {
+      result is :run(experiment) and Int(experiment.purpose) <= Int(check.purpose)
+    }
+  }
+
   if book.conflict is not none { return :not_the_order }
   if halving.even_order(book) is some(tests) { return :run(Experiment { purpose: :divide, tests }) }
 
@@ -42,6 +70,12 @@ pub fn of(book: Casebook) -> Suggestion {
 
 // The checks that apply, in turn. With no order to divide them, the explanations have one spoiler.
 fn checks(book: Casebook) -> List<Experiment> {
+  proved require not can_be_told_apart(book)
+  claim every check: Experiment { result.has(check) == is_check(check, book) }
+  claim every second in 0..result.size {
+    every first in 0..second { Int(result[first].purpose) < Int(result[second].purpose) }
+  }
+
   claim every check in result {
     check.purpose is not :divide and could_be_suggested(check.tests, book)
   }
@@ -49,6 +83,7 @@ fn checks(book: Casebook) -> List<Experiment> {
   target = book.target()
   var found = List<Experiment>()
   if book.explanations.get(0) is some(first) {
+    proof dividing.undivided_have_one_spoiler(book, first)
     found.push(Experiment { purpose: :check_spoiler, tests: [first.spoiler, target] })
     if book.explanations.count() == 1
         and first.cleaner is some(cleaner)

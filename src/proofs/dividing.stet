@@ -74,3 +74,16 @@ pub proof fn tally_shows_division(tally: Tally, tests: [Size], book: Casebook) {
     prove book.explanations.has(listed[at])
   }
 }
+
+pub proof fn undivided_have_one_spoiler(book: Casebook, first: Explanation) {
+  require book.explanations.has(first), not can_be_told_apart(book)
+  claim every one: Explanation {
+    if book.explanations.has(one) { one.spoiler == first.spoiler }
+  }
+
+  if book.explanations.blame.count(blame => blame > 0) > 1 {
+    one_of_several_suspects_divides(book, first)
+  } else {
+    one_suspect_has_all_the_blame(book.explanations, first)
+  }
+}
