@@ -34,10 +34,15 @@ pub spec fn divides(tests: [Size], book: Casebook) -> Bool {
     }
 }
 
+pub spec fn runs_nothing_needless(tests: [Size], book: Casebook) -> Bool {
+  book.explanations.need_all_of(lead_up(tests, book.target()))
+}
+
 // Returns a short order that divides the explanations, however unevenly, if any order does.
 pub fn simplest(book: Casebook) -> List<Size>? {
   claim (result is not none) == can_be_told_apart(book)
   claim if result is some(tests) { could_be_suggested(tests, book) and divides(tests, book) }
+  claim if result is some(tests) { runs_nothing_needless(tests, book) }
 
   if book.explanations.count() < 2 { return none }
 
@@ -65,6 +70,7 @@ pub fn cleaner_to_try(book: Casebook, spoiler: Size) -> Size? {
   claim if result is some(cleaner) {
     could_be_suggested([spoiler, cleaner, book.target()], book)
       and divides([spoiler, cleaner, book.target()], book)
+      and runs_nothing_needless([spoiler, cleaner, book.target()], book)
   }
 
   for cleaner in 0..book.tests.size {

@@ -6,6 +6,7 @@ part proofs/explanations
 
 import bitset { BitSet }
 import ./bit_counts
+import ./order
 
 // What the target did in a run.
 pub type Outcome = passed | failed
@@ -324,17 +325,46 @@ spec fn runs_before(test: Size, other: Size, tests: [Size]) -> Bool {
   any second in 0..tests.size { tests[second] == other and tests[..second].has(test) }
 }
 
+// Leaving out any one of these tests would change some explanation's prediction.
+pub spec fn Explanations.need_all_of(self, earlier: [Size]) -> Bool {
+  every at in 0..earlier.size { @need(at, earlier) }
+}
+
+pub spec fn Explanations.need(self, at: Int, earlier: [Size]) -> Bool {
+  0 <= at < earlier.size and any one: Explanation {
+    @has(one)
+      and leaves_spoiled(one, earlier) != leaves_spoiled(one, earlier[..at] + earlier[at + 1..])
+  }
+}
+
 // Leaves out tests until leaving out any other would change a prediction. A test is needed if it
 // spoils the target in some explanation, or cleans up after an earlier test that's needed.
 pub fn Explanations.without_needless(self, earlier: [Size]) -> List<Size> {
   claim is_part_of(result, earlier)
+  claim if order.has_no_repeats(earlier) { @need_all_of(result) }
 
   by_spoiler = @tally_each_spoiler(earlier)
   var needed = List<Size>(), cleaners = BitSet.new()
-  for test in earlier {
+  for done, test in earlier {
+    invariant is_part_of(needed, earlier) and every other in needed { earlier[..done].has(other) }
+    invariant every cleaner: Size {
+      if cleaners.has(cleaner) { @cleans_up_after(cleaner, needed) }
+    }
+
+    invariant every at, other in needed {
+      @spoils(other, earlier) or @cleans_up_after(other, needed[..at])
+    }
+
     if by_spoiler[test].failing > 0 or cleaners.has(test) {
+      proof @spoils_if_counted(test, by_spoiler[test], earlier)
       needed.push(test)
       cleaners.add_all(@suspects[test].cleaners)
+    }
+  }
+
+  prove if order.has_no_repeats(earlier) { @need_all_of(needed) } by {
+    prove every at in 0..needed.size { @need(at, needed) } by {
+      @spoiler_or_cleaner_is_needed(at, needed, earlier)
     }
   }
 

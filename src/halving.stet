@@ -14,7 +14,7 @@
 //   within reach. Unless it gets to an even division first, this passes at least the larger of
 //   those.
 import ./casebook { Casebook }
-import ./dividing { can_be_told_apart, could_be_suggested, divides }
+import ./dividing { can_be_told_apart, could_be_suggested, divides, runs_nothing_needless }
 import ./order { Order }
 
 // A smaller side this large ends the search. A better one may take thousands more tests.
@@ -24,15 +24,20 @@ const near_even_percent = 49
 pub fn even_order(book: Casebook) -> List<Size>? {
   claim (result is not none) == can_be_told_apart(book)
   claim if result is some(tests) { could_be_suggested(tests, book) and divides(tests, book) }
+  claim if result is some(tests) { runs_nothing_needless(tests, book) }
 
   var best = try dividing.simplest(book)
   for lineup in lineups(book) {
-    invariant could_be_suggested(best, book) and divides(best, book)
+    invariant could_be_suggested(best, book)
+      and divides(best, book)
+      and runs_nothing_needless(best, book)
 
     if 100 * smaller_side(best, book) >= near_even_percent * book.explanations.count() { break }
 
     for earlier in nearest_to_half(lineup, book) {
-      invariant could_be_suggested(best, book) and divides(best, book)
+      invariant could_be_suggested(best, book)
+        and divides(best, book)
+        and runs_nothing_needless(best, book)
 
       tests = book.explanations.without_needless(earlier) + [book.target()]
       if (smaller_side(tests, book), -tests.size) > (smaller_side(best, book), -best.size) {

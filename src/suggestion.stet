@@ -1,6 +1,6 @@
 // What she should run next. Her own order plays no part in it.
 import ./casebook { Casebook, Run, before_target, lead_up }
-import ./dividing { can_be_told_apart, could_be_suggested, divides }
+import ./dividing { can_be_told_apart, could_be_suggested, divides, runs_nothing_needless }
 import ./explanations { Explanation }
 import ./halving
 import ./order
@@ -42,7 +42,10 @@ spec fn is_recorded(tests: [Size], book: Casebook) -> Bool {
 pub fn of(book: Casebook) -> Suggestion {
   claim (result is :not_the_order) == (book.conflict is not none)
   claim (result is :run(Experiment { purpose: :divide, .. })) == can_be_told_apart(book)
-  claim if result is :run(Experiment { purpose: :divide, tests }) { divides(tests, book) }
+  claim if result is :run(Experiment { purpose: :divide, tests }) {
+    divides(tests, book) and runs_nothing_needless(tests, book)
+  }
+
   claim if result is :run(experiment) {
     could_be_suggested(experiment.tests, book) and not is_recorded(experiment.tests, book)
   }

@@ -23,6 +23,7 @@ proof fn trying_a_cleaner_divides(book: Casebook, spoiler: Size, cleaner: Size) 
   claim can_be_told_apart(book)
   claim could_be_exported([spoiler, cleaner, book.target()], book)
     and divides([spoiler, cleaner, book.target()], book)
+    and runs_nothing_needless([spoiler, cleaner, book.target()], book)
 
   tried = Explanation { spoiler, cleaner }
   listed = book.explanations.listed()
@@ -32,12 +33,18 @@ proof fn trying_a_cleaner_divides(book: Casebook, spoiler: Size, cleaner: Size) 
 
   // The rival has another cleaner or none, so it predicts a failure.
   prove could_be_exported(tests, book) and divides(tests, book)
+  earlier = lead_up(tests, book.target())
+  prove earlier == [spoiler, cleaner]
+  prove leaves_spoiled(rival, earlier) and not leaves_spoiled(rival, earlier[..0] + earlier[1..])
+  prove not leaves_spoiled(tried, earlier) and leaves_spoiled(tried, earlier[..1] + earlier[2..])
+  prove book.explanations.need(0, earlier) and book.explanations.need(1, earlier)
 }
 
 // Run just one suspect and the target. Only the explanations that blame it fail.
 proof fn one_of_several_suspects_divides(book: Casebook, tried: Explanation) {
   require book.explanations.has(tried), book.explanations.blame.count(blame => blame > 0) > 1
   claim can_be_told_apart(book) and divides([tried.spoiler, book.target()], book)
+  claim runs_nothing_needless([tried.spoiler, book.target()], book)
 
   kept = book.explanations
   other = another_suspect(kept.blame, tried.spoiler)
