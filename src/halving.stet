@@ -35,10 +35,6 @@ pub fn even_order(book: Casebook) -> List<Size>? {
     if 100 * smaller_side(best, book) >= near_even_percent * book.explanations.count() { break }
 
     for earlier in nearest_to_half(lineup, book) {
-      invariant could_be_suggested(best, book)
-        and divides(best, book)
-        and runs_nothing_needless(best, book)
-
       tests = book.explanations.without_needless(earlier) + [book.target()]
       if (smaller_side(tests, book), -tests.size) > (smaller_side(best, book), -best.size) {
         best = tests

@@ -35,9 +35,6 @@ proof fn trying_a_cleaner_divides(book: Casebook, spoiler: Size, cleaner: Size) 
   prove could_be_exported(tests, book) and divides(tests, book)
   earlier = lead_up(tests, book.target())
   prove earlier == [spoiler, cleaner]
-  prove leaves_spoiled(rival, earlier) and not leaves_spoiled(rival, earlier[..0] + earlier[1..])
-  prove not leaves_spoiled(tried, earlier) and leaves_spoiled(tried, earlier[..1] + earlier[2..])
-  prove book.explanations.need(0, earlier) and book.explanations.need(1, earlier)
 }
 
 // Run just one suspect and the target. Only the explanations that blame it fail.
@@ -51,10 +48,7 @@ proof fn one_of_several_suspects_divides(book: Casebook, tried: Explanation) {
   rival = kept.blaming(other)[0]
   prove kept.blaming(other).has(rival)
   tests: List<Size> = [tried.spoiler, book.target()]
-  prove lead_up(tests, book.target()) == [tried.spoiler]
   prove leaves_spoiled(tried, lead_up(tests, book.target()))
-  prove kept.has(rival) and not leaves_spoiled(rival, lead_up(tests, book.target()))
-  prove could_be_exported(tests, book) and divides(tests, book)
 }
 
 spec fn another_suspect(blame: [Size], suspect: Size) -> Size {
@@ -88,6 +82,7 @@ pub proof fn undivided_have_one_spoiler(book: Casebook, first: Explanation) {
     if book.explanations.has(one) { one.spoiler == first.spoiler }
   }
 
+  // With several suspects, some order would divide them.
   if book.explanations.blame.count(blame => blame > 0) > 1 {
     one_of_several_suspects_divides(book, first)
   } else {

@@ -72,12 +72,6 @@ spec fn Explanations.cleans_up_after(self, cleaner: Size, tests: [Size]) -> Bool
 proof fn Explanations.spoils_if_counted(self, test: Size, tally: Tally, earlier: [Size]) {
   require test < @blame.size, is_tally_of(tally, @blaming(test), earlier)
   claim if tally.failing > 0 { @spoils(test, earlier) }
-
-  listed = @blaming(test)
-  count_range(listed, one => leaves_spoiled(one, earlier))
-  if listed.find_where(one => leaves_spoiled(one, earlier)) is some(at) {
-    prove listed.has(listed[at]) and @has(listed[at])
-  }
 }
 
 proof fn Explanations.spoiler_or_cleaner_is_needed(self, at: Size, tests: [Size], whole: [Size]) {
@@ -88,11 +82,6 @@ proof fn Explanations.spoiler_or_cleaner_is_needed(self, at: Size, tests: [Size]
   rest = tests[..at] + tests[at + 1..]
   prove order.has_no_repeats(tests)
   prove not rest.has(tests[at])
-  prove every one: Explanation {
-    if one.spoiler == tests[at] and leaves_spoiled(one, whole) {
-      leaves_spoiled(one, tests) and not leaves_spoiled(one, rest)
-    }
-  }
 
   found = tests[..at].find_where(spoiler => {
     spoiler < @suspects.size and @suspects[spoiler].cleaners.has(tests[at])
@@ -100,7 +89,6 @@ proof fn Explanations.spoiler_or_cleaner_is_needed(self, at: Size, tests: [Size]
 
   if found is some(first) {
     cleaned = Explanation { spoiler: tests[first], cleaner: tests[at] }
-    prove rest[first] == cleaned.spoiler
     prove @has(cleaned) and not leaves_spoiled(cleaned, tests) and leaves_spoiled(cleaned, rest)
   }
 }
