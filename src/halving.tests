@@ -62,3 +62,17 @@ test "the target's suite stays out if it would clean up after every suspect" {
 test "a failed run that splits its suites is still halved" {
   expect sides([(:failed, "a::0 pay::0 b::0 a::1 pay::1 b::1 a::2 pay::2 pay::total")]) == (18, 18)
 }
+
+// Each suite's first two tests are cleaned up by those of every later suite. Its third has so
+// little blame that the suites are lined up by name, in which order hardly any explanation fails.
+test "suites that clean up after each other are tried the other way round" {
+  pairs = List.filled_by(16, suite => numbered("at_{suite.zero_pad(2)}::", 2))
+  thirds = List.filled_by(16, suite => "at_{suite.zero_pad(2)}::z").join(" ")
+  (smaller, larger) = sides([
+    (:passed, "{pairs.join(" ")} {thirds} y::clean pay::total"),
+    (:failed, "{pairs.reversed().join(" ")} y::clean {thirds} pay::total"),
+  ])
+
+  // The search stops at 49%.
+  expect smaller + larger == 496 and smaller >= 244
+}

@@ -497,7 +497,7 @@ fn Screen.listed_names(self, is_wanted: fn(Row) -> Bool) -> Text {
 
 // Each choice picks a key that changes the order, or moves in it.
 fn arranging_keys(choices: [u8]) -> Text {
-  keys: List<Str> = ["[", "]", "\{", "}", " ", "u", "n", "t", down, left, right, "\t\r"]
+  keys: List<Str> = ["[", "]", "\{", "}", " ", "u", "s", "n", "t", down, left, right, "\t\r"]
   choices.first_items(12).map(choice => keys[choice % keys.size]).join("")
 }
 
