@@ -2,8 +2,8 @@
 
 A full-screen terminal program for a test that fails only after certain others have run. It keeps
 every *explanation* that fits your runs: one test that spoils shared state, and at most one that
-cleans it up. As you rearrange the tests, it shows how your order would divide those explanations.
-You export the order, run it elsewhere, and enter the result.
+cleans it up. It suggests the next order, and as you rearrange the tests, it shows how your order
+would divide those explanations. You export the order, run it elsewhere, and enter the result.
 
 ## Try it
 
@@ -11,9 +11,27 @@ You export the order, run it elsewhere, and enter the result.
     cp -r example tmp/case
     tmp/main tmp/case
 
-Twelve explanations fit the example's three runs. Press → twice to reach `test_auth.py`, and `]` to
-move it after the failing test: 3 explanations now predict a failure, and 9 a pass. Press `e` to
-export that order, and then `r` and `f` to say that it failed. `?` lists all the keys.
+Twelve explanations fit the example's three runs. Press `s` for a suggestion: it's an order of three
+tests, for which 6 explanations predict a failure, and 6 a pass. Press `e` to export that order, and
+then `r` and `f` to say that it failed. Press `s` again for the next one. You can also rearrange any
+order yourself, and `?` lists all the keys.
+
+## Suggestions
+
+`s` replaces your order, and `u` brings it back. An order *divides* the explanations if some predict
+a failure and some a pass. If any order that you could export does, the suggestion does. It aims for
+an even division, and its smaller side is at least half that of the most even order. It runs no
+needless test.
+
+Once no order divides them, `s` suggests the first of these checks that you have no result for:
+
+1. The spoiler and then the target, if any explanation is left. That should fail.
+2. The spoiler, its cleaner and the target, if just one explanation is left, it has a cleaner, and
+   that order keeps suites together. That should pass.
+3. The target alone, which should pass. If it fails, you're told that it needs no spoiler.
+
+Waiting and set-aside runs count as not yet run. There's no suggestion if the checks are all done,
+if the same order has both passed and failed, or if the screen is out of date.
 
 ## Your own case
 
@@ -47,8 +65,9 @@ or if no test's name has that separator.
 Suites don't nest. With pytest, the guess keeps each class together, while the separator `::` keeps
 each file together.
 
-With 10,000 tests and 100 runs, it loads in a fraction of a second and uses about 130 MB. Time and
-memory grow with the square of the number of tests: 50,000 take about 5 seconds and 2 GB.
+With 10,000 tests and 100 runs, it loads in a fraction of a second and uses about 130 MB, and a
+suggestion takes under 0.2 seconds. Time and memory grow with the square of the number of tests:
+50,000 take about 5 seconds and 2 GB.
 
 ## What's proved
 
@@ -75,8 +94,9 @@ doesn't crash is only tested.
   explanations that predicted it are left, and there are as many as the division said. That the
   exported file reads back as that order is only tested.
 - **The verdict.** It's that order alone can't explain the failure if, and only if, two runs have the
-  same order up to the target and different results, and it names two that do. Otherwise, once a run
-  has failed:
+  same order up to the target and different results, and it names two that do. Otherwise, it's that
+  the target needs no spoiler just when a failed run has nothing before the target, and it names the
+  first such run. Failing that, once a run has failed:
   - It's "One explanation is left" just when one is, and it gives that one.
   - It's "No order that keeps suites together can tell them apart" just when several are left, they
     blame one test, and they agree on every such order, even one that leaves tests out.
@@ -89,6 +109,14 @@ doesn't crash is only tested.
   - Leaving a test or a suite out, or putting it back, affects no other test, and moves none.
   - A move leaves no test out, and the other tests keep their order. Where it lands is only tested.
   - That each of these is applied to what you've selected is only tested.
+- **Suggestions.** Each ends with the target, keeps suites together, repeats no test, and differs up
+  to the target from every passed or failed run.
+  - If any order that you could export divides the explanations, the suggestion does, and leaving
+    out any one test before the target would change a prediction. How even it is is only tested.
+  - Otherwise it's the first check that applies and has no result. There's none only if no check is
+    left, or the same order has both passed and failed.
+  - Asking for one uses no file and discards no explanation. Your order becomes exactly the
+    suggestion. If there's none, or the screen is out of date, nothing changes but the notice.
 - **Exports and results.** Unless it fails, an export saves the names of that order's tests, one on
   each line, and a new result moves the file of the run that you're asked about to the subfolder for
   your answer. No other file is moved. Which run you're asked about is only tested, and so is that
@@ -102,5 +130,9 @@ doesn't crash is only tested.
   key does what.
 - That editors' backups are ignored, and stay where they are.
 - Undoing a change, keeping your order through a reload, and gathering it if the suites change.
+- That a suggestion keeps your selection, that waiting runs and the runs' names don't change it, and
+  which waiting run its notice names.
+- That 600 tests in 40 suites need at most 22 suggested runs, whichever explanation is true.
+  `slow/every_truth.stet` tries all 179,700, and none needed more than 18.
 - A full or failing disk, a power cut, and two copies of the program on one folder.
 - That a case of 10,000 tests works. The times and sizes above were measured by hand.

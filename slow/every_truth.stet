@@ -1,7 +1,7 @@
 // Follows the suggestions for 600 tests in 40 suites, with each of the 179,700 explanations as the
 // true one, and panics if any needs more than 22 results. It takes a few minutes:
 //
-//     stet build slow/every_truth.stet -o tmp/every_truth && tmp/every_truth
+//     stet build slow/every_truth.stet -o tmp/every_truth && tmp/every_truth [SEED]
 import random
 import /src/casebook { Casebook, RunFile, Status }
 import /src/suggestion { Experiment }
