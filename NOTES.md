@@ -20,6 +20,9 @@ None.
 10. A suggestion keeps each suite's tests together, and is never an order whose result I've already
     recorded.
 11. Asking for a suggestion changes no file, and discards no explanation.
+12. After I press `b` on a test other than the target, it runs before the target, and no test runs
+    between them.
+13. `b` never leaves a test out, and puts back no test but the selected one.
 
 ## Other rules
 - She may leave tests out and move whole suites, as well as rearrange the tests in a suite.
@@ -80,3 +83,11 @@ None.
 - If waiting runs have the suggestion's order up to the target, its notice names the last of them in
   the list. The number of tests in the notice has commas, as in "2,930 tests".
 - While the screen is out of date or a dialog is open, `s` does nothing and adds no notice.
+- If `b` is pressed on a test outside the target's suite, the test goes to the end of its suite, that
+  suite goes before the target's, and the target goes to the start of its own. So the tests that ran
+  before the target in its suite now run after it.
+- `b` moves a test or a suite no further than it has to, so rows that are left out may still be
+  listed between the test and the target. A test that only needs putting back doesn't move.
+- `b` is one change for `u`, or none if the test already runs just before the target. Its notice is
+  the same either way. On the target's row or a suite's, it only asks her to select another test.
+- Like `[` and `]`, `b` works only in the order's panel, and even while the screen is out of date.
