@@ -319,7 +319,7 @@ fn move_within(edit numbers: List<Size>, number: Size, move: Move) {
     }
   }
 
-  from = numbers.find(number) else panic("every suite and test is listed")
+  from = position(numbers, number)
   to = match move {
     :up => max(from - 1, 0)
     :down => min(from + 1, numbers.size - 1)
@@ -327,8 +327,63 @@ fn move_within(edit numbers: List<Size>, number: Size, move: Move) {
     :to_bottom => numbers.size - 1
   }
 
-  _ = numbers.remove(from)
+  shift(edit numbers, from, to)
+}
+
+fn position(numbers: [Size], number: Size) -> Size {
+  numbers.find(number) else panic("every suite and test is listed")
+}
+
+fn shift(edit numbers: List<Size>, from: Size, to: Size) {
+  number = numbers.remove(from)
   numbers.insert(to, number)
+}
+
+// Makes this the last test to run before the target, and puts it back if it's left out. Nothing
+// moves further than it has to, so what's left out may still be listed between the two.
+pub fn Order.put_before_target(edit self, test: Size) {
+  require test != @target
+
+  @left_out.remove(test)
+  (suite, target_suite) = (@suite_of[test], @suite_of[@target])
+  if suite == target_suite {
+    end = position(@members[suite], @target)
+    run_last_before(edit @members[suite], test, end, @left_out)
+    return
+  }
+
+  // Suites stay together, so the two tests can only meet where their suites do.
+  run_last_before(edit @members[suite], test, @members[suite].size, @left_out)
+  run_last_before(edit @suites, suite, position(@suites, target_suite), @left_out_suites())
+  run_first(edit @members[target_suite], @target, @left_out)
+}
+
+// The suites in which no test runs.
+fn Order.left_out_suites(self) -> BitSet {
+  var left_out = BitSet.new()
+  for suite, tests in @members {
+    if not tests.any(test => @includes(test)) { left_out.add(suite) }
+  }
+
+  left_out
+}
+
+// Moves a number just far enough that it's the last to run of those above the position `end`.
+fn run_last_before(edit numbers: List<Size>, number: Size, end: Size, left_out: BitSet) {
+  from = position(numbers, number)
+  to = if from > end {
+    end
+  } else {
+    numbers[..end].find_last_where(other => not left_out.has(other)) else panic("it runs itself")
+  }
+
+  shift(edit numbers, from, to)
+}
+
+// Moves a number just far enough that it's the first to run.
+fn run_first(edit numbers: List<Size>, number: Size, left_out: BitSet) {
+  to = numbers.find_where(other => not left_out.has(other)) else panic("it runs itself")
+  shift(edit numbers, position(numbers, number), to)
 }
 
 spec fn Order.is_toggled_by(self, test: Size, item: Item) -> Bool {

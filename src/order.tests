@@ -51,11 +51,37 @@ test "tests and suites can be left out and put back, but the target stays" {
   expect order.tests() == [0, 1, 2, 3, 4, 5, 6]
 }
 
+fn after_putting_before(test: Size, run: [Size]) -> List<Size> {
+  var order = like(run)
+  order.put_before_target(test)
+  order.tests()
+}
+
+test "a test in the target's suite is put before it, from above or below" {
+  expect after_putting_before(6, [0, 5, 6, 3]) == [0, 6, 5, 3]
+  var order = Order.like([0, 1, 2, 3], [0, 0, 0, 0], 1, 3)
+  order.put_before_target(0)
+  expect order.tests() == [1, 2, 0, 3]
+}
+
+test "a test in another suite brings its suite, and the target goes first in its own" {
+  expect after_putting_before(0, [0, 1, 2, 3, 4, 6, 5]) == [3, 4, 1, 2, 0, 5, 6]
+  expect after_putting_before(3, [6, 5, 0, 1, 2, 3, 4]) == [4, 3, 5, 6, 0, 1, 2]
+}
+
+test "a test that only needs putting back isn't moved past what's left out" {
+  var order = like([0, 1, 2, 3, 4, 6, 5])
+  for test in [1, 2, 3, 4, 6] { order.toggle(:test(test)) }
+  listed = order.items()
+  order.put_before_target(1)
+  expect order.tests() == [0, 1, 5] and order.items() == listed
+}
+
 // Tests 0 to 5, each in one of three suites. A suite may be empty, or have every test.
 type AnyTest = Size where it < 6
 type AnySuite = Size where it < 3
 type Selection = suite(AnySuite) | test(AnyTest)
-type Step = move(Selection, Move) | toggle(Selection)
+type Step = move(Selection, Move) | toggle(Selection) | put_before_target(AnyTest)
 
 // A plain model of an order, as the screen lists it.
 data Group { suite: Size, tests: List<Size> }
@@ -94,6 +120,35 @@ fn Listing.flip(edit self, selected: [Size]) {
   }
 }
 
+fn Listing.group_of(self, test: Size) -> Size {
+  @groups.find_where(group => group.tests.has(test)) else panic("it isn't listed")
+}
+
+// The tests that run after the first, and before the second, or none if the second comes first.
+fn Listing.between(self, first: Size, second: Size) -> List<Size>? {
+  running = @groups.flat_map(group => group.tests.filter(test => @included.has(test)))
+  (from, to) = (try running.find(first), try running.find(second))
+  if from < to { copy running[from + 1..to] } else { none }
+}
+
+// Does it as she would with [ and ], a row at a time, and stops as soon as it's done.
+fn Listing.put_before_target(edit self, test: Size) {
+  @included.push_unique(test)
+  loop {
+    (own, targets) = (@group_of(test), @group_of(@target))
+    step: Step = match @between(test, @target) {
+      none if own == targets => :move(:test(test), :up)
+      none => :move(:suite(@groups[own].suite), :up)
+      some([]) => return
+      some([next, ..]) if @group_of(next) == own => :move(:test(test), :down)
+      some([next, ..]) if @group_of(next) == targets => :move(:test(@target), :up)
+      else => :move(:suite(@groups[own].suite), :down)
+    }
+
+    @apply(step)
+  }
+}
+
 fn Listing.apply(edit self, step: Step) {
   match step {
     :move(:suite(suite), move) => {
@@ -106,6 +161,7 @@ fn Listing.apply(edit self, step: Step) {
     }
     :toggle(:suite(suite)) => @flip(@groups.filter(group => group.suite == suite)[0].tests)
     :toggle(:test(test)) => @flip([test])
+    :put_before_target(test) => if test != @target { @put_before_target(test) }
   }
 }
 
@@ -142,6 +198,7 @@ test "in any layout, an order is copied, moved and toggled as a plain list is" (
     match step {
       :move(selected, move) => order.move(selected.item(), move)
       :toggle(selected) => order.toggle(selected.item())
+      :put_before_target(test) => if test != target { order.put_before_target(test) }
     }
 
     listing.apply(step)
