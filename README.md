@@ -16,6 +16,14 @@ tests, for which 6 explanations predict a failure, and 6 a pass. Press `e` to ex
 then `r` and `f` to say that it failed. Press `s` again for the next one. You can also rearrange any
 order yourself, and `?` lists all the keys.
 
+## Trying a hunch
+
+If you think that a test spoils, or that it cleans up, select it and press `b`, for "before". It
+becomes the last test to run before the target, and is put back if it was left out. `u` undoes that.
+
+Suites stay together. So a test from outside the target's suite brings the rest of its suite with
+it, and the target becomes the first to run in its own. Nothing moves further than it has to.
+
 ## Suggestions
 
 `s` replaces your order, and `u` brings it back. An order *divides* the explanations if some predict

@@ -120,6 +120,17 @@ pub fn App.toggle(edit self) {
   @set_order(arranged)
 }
 
+pub fn App.put_before_target(edit self) {
+  if @selected() is :test(test) and test != @book.target() {
+    var arranged = copy @design.order
+    arranged.put_before_target(test)
+    @set_order(arranged)
+    @notice = Notice { text: "{@book.short_name(test)} now runs just before the target." }
+  } else {
+    @notice = Notice { text: "Select another test to run just before the target." }
+  }
+}
+
 // Starts again from the order of the selected run.
 pub fn App.copy_run(edit self) {
   run = copy @book.runs[@run_cursor]

@@ -10,6 +10,7 @@ const keys: List<(Text, Text)> = [
   ("n t", "go to the next suspect, or to the target"),
   ("[ ]", "move a test in its suite, or a whole suite (also Shift-↑ ↓)"),
   ("\{ }", "move it to the top or the bottom"),
+  ("b", "run the selected test just before the target"),
   ("Space", "leave it out (×), or put it back"),
   ("s", "suggest an order that divides the explanations, or a check"),
   ("u", "undo the last change to the order"),

@@ -117,6 +117,7 @@ fn order_panel(edit app: App) {
 
     if ui.is_pressed(:char('{')) { app.move(:to_top) }
     if ui.is_pressed(:char('}')) { app.move(:to_bottom) }
+    if ui.is_pressed(:char('b')) { app.put_before_target() }
     if ui.is_pressed(:char(' '), help: "in/out") { app.toggle() }
   })
 }

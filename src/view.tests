@@ -5,6 +5,7 @@ import ./samples { disk_with, run_text }
 const down = "\x1b[B"
 const right = "\x1b[C"
 const left = "\x1b[D"
+const home_key = "\x1b[H"
 const end_key = "\x1b[F"
 const back_tab = "\x1b[Z"
 const escape = "\x1b"
@@ -497,7 +498,7 @@ fn Screen.listed_names(self, is_wanted: fn(Row) -> Bool) -> Text {
 
 // Each choice picks a key that changes the order, or moves in it.
 fn arranging_keys(choices: [u8]) -> Text {
-  keys: List<Str> = ["[", "]", "\{", "}", " ", "u", "s", "n", "t", down, left, right, "\t\r"]
+  keys: List<Str> = ["[", "]", "\{", "}", " ", "b", "u", "s", "n", "t", down, left, right, "\t\r"]
   choices.first_items(12).map(choice => keys[choice % keys.size]).join("")
 }
 
@@ -936,4 +937,121 @@ test "a suggestion is listed as a copy is, keeps her selection, and can be undon
 
   screen.press("se}\t\r")
   expect screen.listing() == suggested
+}
+
+// Selects a test with the keys that she'd use.
+fn Screen.select(edit self, name: Str) {
+  test = @app.book.tests.find_where(other => other == name) else panic("there's no such test")
+  @press(home_key + down.repeat(@app.design.row_of(:test(test))))
+}
+
+// Presses b on a test, which has to stay selected and get its notice. Returns the screen's text.
+fn Screen.put_before_target(edit self, name: Str) -> ignorable Text {
+  @select(name)
+  selected = @app.selected()
+  text = @press("b")
+  expect text.contains("{name} now runs just before the target.") and @app.selected() == selected
+  expect @highlighted().starts_with("• {names.split(name, none).1}")
+  text
+}
+
+fn open_on_failure(tests: Str) -> Screen {
+  replace_case("p::t", [("failed/monday.txt", tests)])
+  open()
+}
+
+test "b moves a test down to the target, and that order is exported" {
+  var screen = open_on_failure("p::x p::y p::z p::t")
+  expect shows_division(screen.put_before_target("p::x"), 4, 2)
+  expect screen.export() == ["p::y", "p::z", "p::x", "p::t"]
+}
+
+test "b moves a test up past the target, and a second b doesn't use up the undo" {
+  var screen = open_on_failure("p::x p::t p::y p::z")
+  expect shows_division(screen.put_before_target("p::z"), 2, 1) and screen.order() == "x z t y"
+  screen.put_before_target("p::z")
+  expect shows_division(screen.press("u"), 3, 0) and screen.order() == "x t y z"
+}
+
+test "b moves the test's suite, and not the target's" {
+  var screen = open_on_failure("a::x c::y d::z p::t")
+  expect shows_division(screen.put_before_target("a::x"), 4, 2) and screen.order() == "y z x t"
+}
+
+test "b puts back just the selected test, and one u undoes both that and the move" {
+  var screen = open_on_failure("p::x p::y p::z p::t")
+  screen.press("{down} {down} ")
+  expect shows_division(screen.put_before_target("p::x"), 3, 3)
+  expect screen.listing() == ["p", "p::y ×", "p::z", "p::x <", "p::t"]
+  screen.press("u")
+  expect screen.listing() == ["p", "p::x × <", "p::y ×", "p::z", "p::t"]
+}
+
+test "b changes nothing if only tests that are left out come between" {
+  var screen = open_on_failure("p::x p::y p::z p::t")
+  screen.select("p::z")
+  screen.press(" ")
+  screen.put_before_target("p::y")
+  expect screen.listing() == ["p", "p::x", "p::y <", "p::z ×", "p::t"]
+  screen.press("u")
+  expect screen.order() == "x y z t"
+}
+
+test "b on the target or a suite asks for another test, and keeps her list and her undo" {
+  var screen = open_on_failure("p::x p::y p::z p::t")
+  screen.press(down + "]" + each("t", home_key))
+  arranged = screen.listing()
+  expect screen.press("b").contains("Select another test to run just before the target.")
+  expect screen.listing() == arranged
+  screen.press("u")
+  expect screen.order() == "x y z t"
+}
+
+test "b does nothing in the other panels, or while a dialog is open" {
+  var screen = open_on_failure("p::x p::y p::z p::t")
+  text = screen.press(down + each("\t", back_tab, "?", "er"))
+  expect screen.press("b") == text and screen.order() == "x y z t"
+}
+
+test "b works while the screen is out of date, as a move does" {
+  var screen = open_on_failure("p::x p::y p::z p::t")
+  Fs.write_file("case/passed/short", "p::x\n")
+  screen.press("l")
+  expect screen.put_before_target("p::x").contains("out of date") and screen.order() == "y z x t"
+}
+
+test "b builds an order up from the target alone" {
+  replace_case("p::t", [
+    ("failed/monday.txt", "a::x p::t"),
+    ("passed/tuesday.txt", "a::x c::y p::t"),
+  ])
+  var screen = open()
+  expect screen.suggest().0 == "p::t"
+  expect shows_division(screen.put_before_target("a::x"), 1, 0) and screen.order() == "x t"
+  expect shows_division(screen.put_before_target("c::y"), 0, 1) and screen.order() == "x y t"
+}
+
+test "the test stays in view after a long move, and a long name is cut short in the notice" {
+  name = "a::x[{"x".repeat(300)}1]"
+  others = List.filled_by(60, number => "s{number / 10}::other_{number}").join(" ")
+  is_above = each(false, true)
+  var screen =
+    open_on_failure(if is_above { "{name} {others} p::t" } else { "p::t {others} {name}" })
+
+  screen.select(name)
+  expect screen.press("b").contains("x1] now runs just before the target.")
+  expect screen.app.notice?.text == "{names.shortened(name)} now runs just before the target."
+  expect screen.highlighted().starts_with("• …") and screen.highlighted().contains("x1]")
+}
+
+test "b is on the help page, all of which fits, and isn't on the key line" {
+  var screen = open()
+  expect screen.press("")
+    .ends_with("╯ [ move up ] down space in/out s suggest e export r result ? help q quit")
+  text = screen.press("?")
+  expect text.contains("b run the selected test just before the target")
+  expect ["╭ Help ─", "teaches the most.", "q quit", "escape close"].all(
+    part => text.contains(part)
+  )
+  expect text.ends_with("╰{"─".repeat(74)}╯")
 }
