@@ -1055,3 +1055,11 @@ test "b is on the help page, all of which fits, and isn't on the key line" {
   )
   expect text.ends_with("╰{"─".repeat(74)}╯")
 }
+
+test "she's told when no explanation fits, and b doesn't change that" {
+  replace_case("p::t", [("failed/monday.txt", "a::x p::t"), ("failed/tuesday.txt", "c::y p::t")])
+  verdict = "No one spoiler with at most one cleaner fits all of these runs. More tests may be involved, or a result may be wrong."
+  var screen = open()
+  expect screen.press("").contains(verdict)
+  expect screen.put_before_target("a::x").contains(verdict) and screen.order() == "y x t"
+}
