@@ -52,6 +52,11 @@ try:
     press("u?", "Help")
     os.write(keyboard, b"?")
 
+    # Put the first test before the target, which takes its suite past all the others, and undo it.
+    press("\x1b[Bb", "now runs just before the target.")
+    press("u\x1b[H?", "Help")
+    os.write(keyboard, b"?")
+
     # Move the first suite down past 20 others, and then to the end, after the target.
     press("]" * 20 + "}?", "Help")
     press("?e", "Exported")
@@ -69,6 +74,12 @@ try:
     press("?e", "Exported")
     with open(f"case/waiting/order-{RUN_COUNT + 2}.txt") as file:
         assert file.read().split() == tests[51:] + tests[:51]
+
+    # From there, b brings it up to the target.
+    press("b?", "Help")
+    press("?e", "Exported")
+    with open(f"case/waiting/order-{RUN_COUNT + 3}.txt") as file:
+        assert file.read().split() == tests[51:-1] + [tests[50], target] + tests[:50]
 
     os.write(keyboard, b"q")
     try:
