@@ -116,7 +116,12 @@ doesn't crash is only tested.
     selected run. What the notice says is only tested.
   - Leaving a test or a suite out, or putting it back, affects no other test, and moves none.
   - A move leaves no test out, and the other tests keep their order. Where it lands is only tested.
+  - Putting a test before the target keeps the rest of its suite in order, and likewise the tests
+    outside that suite, apart from the target. That nothing moves further than it has to is only
+    tested.
   - That each of these is applied to what you've selected is only tested.
+- **Trying a hunch.** The selected test becomes the last to run before the target. No test is left
+  out, and no other is put back. On the target's row or a suite's, nothing changes but the notice.
 - **Suggestions.** Each ends with the target, keeps suites together, repeats no test, and differs up
   to the target from every passed or failed run.
   - If any order that you could export divides the explanations, the suggestion does, and leaving
@@ -138,6 +143,8 @@ doesn't crash is only tested.
   key does what.
 - That editors' backups are ignored, and stay where they are.
 - Undoing a change, keeping your order through a reload, and gathering it if the suites change.
+- That `b` keeps the test selected and in view, and changes neither your list nor your undo if the
+  test already runs just before the target.
 - That a suggestion keeps your selection, that waiting runs and the runs' names don't change it, and
   which waiting run its notice names.
 - That 600 tests in 40 suites need at most 22 suggested runs, whichever explanation is true.

@@ -121,6 +121,15 @@ pub fn App.toggle(edit self) {
 }
 
 pub fn App.put_before_target(edit self) {
+  // The selected test is the last to run before the target, and no other goes in or out.
+  claim if (old self).selected() is :test(test) and test != @book.target() {
+    @design.earlier.last() == test and every other: Size {
+      @design.tests.has(other) == (other == test or (old @design).tests.has(other))
+    }
+  } else {
+    identical(self, App { ..old self, notice: @notice })
+  }
+
   if @selected() is :test(test) and test != @book.target() {
     var arranged = copy @design.order
     arranged.put_before_target(test)

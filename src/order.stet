@@ -306,18 +306,23 @@ pub fn Order.move(edit self, item: Item, move: Move) {
   }
 }
 
-fn move_within(edit numbers: List<Size>, number: Size, move: Move) {
-  proved require has_no_repeats(numbers)
-  claim has_no_repeats(numbers)
-  claim every other: Size { numbers.has(other) == (old numbers).has(other) }
-  claim every first in numbers {
-    every second in numbers {
-      if first != number and second != number {
-        (place(numbers, first) < place(numbers, second))
-          == (place(old numbers, first) < place(old numbers, second))
+// Both lists have the same numbers, and all but this one are in the same order.
+spec fn moves_only(number: Size, before: [Size], after: [Size]) -> Bool {
+  has_no_repeats(after)
+    and (every other: Size { after.has(other) == before.has(other) })
+    and every first in after {
+      every second in after {
+        if first != number and second != number {
+          (place(after, first) < place(after, second))
+            == (place(before, first) < place(before, second))
+        }
       }
     }
-  }
+}
+
+fn move_within(edit numbers: List<Size>, number: Size, move: Move) {
+  proved require has_no_repeats(numbers)
+  claim moves_only(number, old numbers, numbers)
 
   from = position(numbers, number)
   to = match move {
@@ -331,18 +336,62 @@ fn move_within(edit numbers: List<Size>, number: Size, move: Move) {
 }
 
 fn position(numbers: [Size], number: Size) -> Size {
+  claim result == place(numbers, number) and numbers.get(result) == number
+
   numbers.find(number) else panic("every suite and test is listed")
 }
 
 fn shift(edit numbers: List<Size>, from: Size, to: Size) {
+  proved require has_no_repeats(numbers), from < numbers.size, to < numbers.size
+  claim moves_only((old numbers)[from], old numbers, numbers)
+  claim numbers.size == (old numbers).size and numbers[to] == (old numbers)[from]
+  claim every at, number in old numbers {
+    place(numbers, number)
+      == if at == from {
+        to
+      } else if from < at <= to {
+        at - 1
+      } else if to <= at < from {
+        at + 1
+      } else {
+        at
+      }
+  }
+
   number = numbers.remove(from)
   numbers.insert(to, number)
+}
+
+// Only tests that are left out are listed between this one and the target below it.
+pub spec fn Order.runs_just_before_target(self, test: Size) -> Bool {
+  @includes(test) and @precedes(test, @target) and every other in 0..@suite_of.size {
+    if @precedes(test, other) and @precedes(other, @target) { not @includes(other) }
+  }
 }
 
 // Makes this the last test to run before the target, and puts it back if it's left out. Nothing
 // moves further than it has to, so what's left out may still be listed between the two.
 pub fn Order.put_before_target(edit self, test: Size) {
   require test != @target
+  claim @suite_of == old @suite_of and @target == old @target
+  claim every other: Size {
+    @includes(other) == (other == test or (old self).includes(other))
+  }
+
+  claim @runs_just_before_target(test)
+
+  // Apart from those two, the tests of its suite keep their order, and so do the rest.
+  claim every first, first_suite in @suite_of {
+    every second, second_suite in @suite_of {
+      if first != test
+          and first != @target
+          and second != test
+          and second != @target
+          and (first_suite == @suite_of[test]) == (second_suite == @suite_of[test]) {
+        @precedes(first, second) == (old self).precedes(first, second)
+      }
+    }
+  }
 
   @left_out.remove(test)
   (suite, target_suite) = (@suite_of[test], @suite_of[@target])
@@ -356,12 +405,32 @@ pub fn Order.put_before_target(edit self, test: Size) {
   run_last_before(edit @members[suite], test, @members[suite].size, @left_out)
   run_last_before(edit @suites, suite, position(@suites, target_suite), @left_out_suites())
   run_first(edit @members[target_suite], @target, @left_out)
+  prove every other in @members[suite] {
+    if @includes(other) {
+      place(@members[suite], other) <= place(@members[suite], test)
+    }
+  }
+
+  prove place(@suites, suite) < place(@suites, target_suite)
+  prove every other, other_suite in @suite_of {
+    if @includes(other) and place(@suites, suite) < place(@suites, other_suite) {
+      place(@suites, target_suite) <= place(@suites, other_suite)
+    }
+  }
 }
 
 // The suites in which no test runs.
 fn Order.left_out_suites(self) -> BitSet {
+  claim every test, suite in @suite_of {
+    if @includes(test) { not result.has(suite) }
+  }
+
   var left_out = BitSet.new()
   for suite, tests in @members {
+    invariant every test, own in @suite_of {
+      if @includes(test) { not left_out.has(own) }
+    }
+
     if not tests.any(test => @includes(test)) { left_out.add(suite) }
   }
 
@@ -370,6 +439,15 @@ fn Order.left_out_suites(self) -> BitSet {
 
 // Moves a number just far enough that it's the last to run of those above the position `end`.
 fn run_last_before(edit numbers: List<Size>, number: Size, end: Size, left_out: BitSet) {
+  proved require has_no_repeats(numbers), not left_out.has(number)
+  proved require end <= numbers.size, numbers.get(end) != number
+  claim moves_only(number, old numbers, numbers)
+  claim every other in numbers {
+    if other != number and not left_out.has(other) {
+      (place(numbers, other) < place(numbers, number)) == (place(old numbers, other) < end)
+    }
+  }
+
   from = position(numbers, number)
   to = if from > end {
     end
@@ -382,6 +460,12 @@ fn run_last_before(edit numbers: List<Size>, number: Size, end: Size, left_out: 
 
 // Moves a number just far enough that it's the first to run.
 fn run_first(edit numbers: List<Size>, number: Size, left_out: BitSet) {
+  proved require has_no_repeats(numbers), not left_out.has(number)
+  claim moves_only(number, old numbers, numbers)
+  claim every other in numbers {
+    if not left_out.has(other) { place(numbers, number) <= place(numbers, other) }
+  }
+
   to = numbers.find_where(other => not left_out.has(other)) else panic("it runs itself")
   shift(edit numbers, position(numbers, number), to)
 }
