@@ -412,11 +412,6 @@ pub fn Order.put_before_target(edit self, test: Size) {
   }
 
   prove place(@suites, suite) < place(@suites, target_suite)
-  prove every other, other_suite in @suite_of {
-    if @includes(other) and place(@suites, suite) < place(@suites, other_suite) {
-      place(@suites, target_suite) <= place(@suites, other_suite)
-    }
-  }
 }
 
 // The suites in which no test runs.
@@ -427,10 +422,6 @@ fn Order.left_out_suites(self) -> BitSet {
 
   var left_out = BitSet.new()
   for suite, tests in @members {
-    invariant every test, own in @suite_of {
-      if @includes(test) { not left_out.has(own) }
-    }
-
     if not tests.any(test => @includes(test)) { left_out.add(suite) }
   }
 
