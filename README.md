@@ -79,35 +79,38 @@ suggestion takes under 0.2 seconds. Time and memory grow with the square of the 
 
 ## What's proved
 
-Each proof is about the runs as they were last loaded, and about calls that finish. That the program
-doesn't crash is only tested.
+Each proof is about the runs as they were last loaded, so it doesn't cover a file that you've changed
+since. These are only tested: that the program doesn't crash, and that it can load, export and save a
+result when nothing is wrong with the folder or the disk.
 
-- **Runs.** A run's text is read from the file with its name, in the subfolder for its status. Each
-  text that's given to a casebook becomes one run, with its tests in order, and no test is made up.
-  They're accepted if, and only if, each has the target just once. That every run in the folder gets
-  there is only tested, and so are the subfolders' names and splitting a file into names.
+- **Runs.** A run is read from the file with its name, in the subfolder for its status. It has that
+  file's tests, in order, and no test is made up. A run that doesn't have the target just once is
+  refused. Finding every run in the folder is only tested, and so are reading `target.txt`, the
+  subfolders' names, and splitting a file into names.
 - **The separator.** It's the one line of its file that isn't empty, and there's none only if
   there's no such file. Each test's suite is its name up to the first separator, and a name that
   lacks it has no suite. The same runs keep the same explanations with any separator as with none.
-  That some test's name has the separator is checked on every load. That a good file is accepted is
-  only tested, and so are the file's name and the guess that's made without it.
+  That some test's name has the separator is checked on every load. The file's name is only tested,
+  and so is the guess that's made without it.
 - **Explanations.** Those that are kept are exactly those that no passed or failed run contradicts.
   Only what ran before the target counts, and a run that's waiting or set aside discards nothing.
   Each predicts that the target fails if the spoiler has run, and the cleaner hasn't run since.
 - **Counts.** The list has every kept explanation once. Their number is right, and so is how they
-  divide, in total and for each test and suite, all of which have a row. Neither the division nor
-  the verdict is ever left over from an earlier order or load. A reload either takes what it has
-  read, or records that the screen is out of date.
-- **What a result leaves.** If your order is added to the same runs and tests with a result, just the
-  explanations that predicted it are left, and there are as many as the division said. That the
-  exported file reads back as that order is only tested.
-- **The verdict.** It's that order alone can't explain the failure if, and only if, two runs have the
-  same order up to the target and different results, and it names two that do. Otherwise, it's that
-  the target needs no spoiler just when a failed run has nothing before the target, and it names the
-  first such run. Failing that, once a run has failed:
-  - It's "One explanation is left" just when one is, and it gives that one.
-  - It's "No order that keeps suites together can tell them apart" just when several are left, they
-    blame one test, and they agree on every such order, even one that leaves tests out.
+  divide, in total and for each test and suite. Every test and suite has a row. Neither the division
+  nor the verdict is ever left over from an earlier order or load. A reload either uses what it has
+  just read, or marks the screen as out of date.
+- **What a result leaves.** Once your order has a result, just the explanations that predicted it are
+  left, and there are as many as the division said, provided that the other runs haven't changed.
+  That the folder is then loaded again, and the exported file reads back as your order, is only
+  tested.
+- **The verdict.** This is the sentence under the heading. You get each of these exactly when its
+  condition holds and no earlier one does. The last two also need a run to have failed.
+  1. "Order alone can't explain the failure": two runs have the same order up to the target, and
+     different results. It names two that do.
+  2. "It needs no spoiler to fail": a failed run has nothing before the target. It names the first.
+  3. "One explanation is left": just one is. It gives that one.
+  4. "No order that keeps suites together can tell them apart": several are left, they blame one
+     test, and they agree on every such order, even one that leaves tests out.
 - **Orders.** However an order is rearranged, it keeps each suite's tests together, has the target,
   and has every test that isn't left out just once.
   - A copy of a run has just that run's tests. If the run keeps suites together and repeats no test,
@@ -115,13 +118,15 @@ doesn't crash is only tested.
   - The program starts with a notice if, and only if, the first order isn't exactly that of the
     selected run. What the notice says is only tested.
   - Leaving a test or a suite out, or putting it back, affects no other test, and moves none.
-  - A move leaves no test out, and the other tests keep their order. Where it lands is only tested.
+  - Moving a test or a suite doesn't change which tests run, and the other tests keep their order.
+    Where it lands is only tested.
   - Putting a test before the target keeps the rest of its suite in order, and likewise the tests
-    outside that suite, apart from the target. That nothing moves further than it has to is only
-    tested.
-  - That each of these is applied to what you've selected is only tested.
-- **Trying a hunch.** The selected test becomes the last to run before the target. No test is left
-  out, and no other is put back. On the target's row or a suite's, nothing changes but the notice.
+    outside that suite. The target may move past other tests, though. That nothing moves further
+    than it has to is only tested.
+  - That the keys make just these changes, to what you've selected, is only tested.
+- **Trying a hunch.** The selected test becomes the last to run before the target. Every test that
+  ran still runs, and no test but the selected one is put back. On the target's row or a suite's,
+  nothing changes but the notice.
 - **Suggestions.** Each ends with the target, keeps suites together, repeats no test, and differs up
   to the target from every passed or failed run.
   - If any order that you could export divides the explanations, the suggestion does, and leaving
@@ -130,12 +135,12 @@ doesn't crash is only tested.
     left, or the same order has both passed and failed.
   - Asking for one uses no file and discards no explanation. Your order becomes exactly the
     suggestion. If there's none, or the screen is out of date, nothing changes but the notice.
-- **Exports and results.** Unless it fails, an export saves the names of that order's tests, one on
-  each line, and a new result moves the file of the run that you're asked about to the subfolder for
-  your answer. No other file is moved. Which run you're asked about is only tested, and so is that
-  both succeed on a working disk.
-- **No run is lost.** The compiler checks that the program has no way to replace or remove one. It
-  only reads, makes folders, creates new files and renames to names that are free.
+- **Exports and results.** Unless it fails, an export saves the names of your order's tests, one on
+  each line. Likewise, a new result moves the file of the run that you're asked about to the
+  subfolder for your answer, and moves no other file. Which run you're asked about is only tested,
+  and so is that an export moves no file.
+- **No run is overwritten or deleted.** The program only reads, makes folders, creates new files and
+  renames to names that are free. That a moved run is still found afterward is only tested.
 
 ## What else is only tested
 
@@ -144,10 +149,12 @@ doesn't crash is only tested.
 - That editors' backups are ignored, and stay where they are.
 - Undoing a change, keeping your order through a reload, and gathering it if the suites change.
 - That `b` keeps the test selected and in view, and changes neither your list nor your undo if the
-  test already runs just before the target.
+  test already runs just before the target. With very long names, its notice can hide the list (see
+  REVIEWS.md).
 - That a suggestion keeps your selection, that waiting runs and the runs' names don't change it, and
   which waiting run its notice names.
-- That 600 tests in 40 suites need at most 22 suggested runs, whichever explanation is true.
-  `slow/every_truth.stet` tries all 179,700, and none needed more than 18.
+- That after one failed run of 600 tests in 40 suites, at most 22 suggested runs narrow the
+  explanations as far as any order can. `slow/every_truth.stet` tries each of the 179,700 as the true
+  one, and none needed more than 18.
 - A full or failing disk, a power cut, and two copies of the program on one folder.
 - That a case of 10,000 tests works. The times and sizes above were measured by hand.
