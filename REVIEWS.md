@@ -50,3 +50,55 @@ Each of these was seen, and may be as you want it.
 - **A link to a run outside the case is refused,** with "access is denied". At the start, that follows
   advice about package.stet which is meant for a programmer. README.md says to copy runs in, but not
   that a link won't do.
+
+## 2027-01-08, a second review, at 355f7ce
+
+One more small bug, which needs a link and two files of one name. The code is the same as in the
+review above, so this one looked elsewhere, and didn't try bugs 1 and 2 again.
+
+### What was tried
+All of it was in the built program, on a terminal. Only the links gave a wrong answer.
+- A failing disk: 187 sittings of an export, a result and a correction, with an I/O error, a full
+  disk or a kill at each step of saving, or an I/O error at each step of loading. No run was lost,
+  doubled or cut short, and trying again filed the right one. Real power cuts weren't tried.
+- Two copies of the program, making 40 exports at once, and then racing to enter opposite results.
+- 120 whole investigations of 600 tests in 40 suites, with very uneven suites, shuffled failures and
+  the target in the middle. Half always gave the less helpful result. Every division matched a
+  separate model, and none took more than 18 runs.
+- Mouse clicks, typing ahead, Ctrl-Z and closing the terminal during a question, and 15 ways to name
+  the folder, such as `.`, a link, or a name with a dash in front.
+- Runs in UTF-16 or Windows-1252, with only CRs, or empty. Each is refused by its file's name.
+- Runs that are links to other runs, and a run whose name has 255 bytes.
+- 100,000 tests, with 5 billion explanations. No key took 3 seconds, and memory peaked at 5 GB. With
+  10,000 tests, memory leveled off over 60 reloads and 900 moves.
+
+### Bugs
+**3. A result for a run that's a link can go to a different order, with no warning.**
+- Input: the target is `p::t`. `failed/mon.txt` and `waiting/plan.txt` are both `a::x`, `p::t`, and
+  `passed/plan.txt` is `c::y`, `p::t`. `waiting/today` is a symbolic link to `plan.txt`. The program
+  starts with today's order, `a::x`, `p::t`, and "0 left if it passes". Press `r` and `p`.
+- Right answer: "Order alone can't explain the failure", with no explanations left, as happens if
+  `today` is a copy. That order has now both passed and failed (SPEC.md, and rules 3 and 4 in
+  NOTES.md). Refusing the result with a reason would be fair too. NOTES.md says that a link is moved
+  as a link, but warns only of one that breaks.
+- What it did: it said "Filed today as passed. Explanations: 2 before, 2 now.", and kept the verdict
+  "Every explanation blames a::x". `passed/today` now reads `c::y`, `p::t`, so the pass that she
+  entered isn't recorded for her order.
+
+### For the owner to decide
+Each of these was seen, and may be as you want it.
+- **A line that isn't a test can hide a conflict, and be blamed.** If a failed run is `# seed 41`,
+  `a::x`, `p::t`, and a passed one is the same with `# seed 42`, the verdict is "Every explanation
+  blames # seed 41". A shuffled run's seed is a natural thing to note in its file. Should such lines
+  be ignored or refused?
+- **Names that look the same can count as two tests.** If `a::café`, `p::t` has failed with `é` as one
+  character, and passed with `e` and an accent, the verdict is "Every explanation blames a::café",
+  and no conflict is reported. A zero-width space does the same. Should she be warned?
+- **Correcting a result looks just like entering one.** In the list of runs, `r` asks "What did p::t
+  do in case/failed/mon.txt?", and only the path shows that it has a result already. If she presses
+  `s`, forgets `e`, and presses `r` and `p`, Monday's failure becomes a pass. She's told that it isn't
+  the order on the screen, and can correct it back. The focus can also go to that list by itself,
+  when a result removes the list of explanations. Should the question say that it's a correction?
+- **Runs in a misnamed subfolder don't count, and nothing says so.** With `a::x`, `p::t` in both
+  `failed/` and `Passed/`, on a disk where case matters, the verdict is "One explanation is left".
+  Should the program mention subfolders that it doesn't read?
