@@ -1063,3 +1063,43 @@ test "she's told when no explanation fits, and b doesn't change that" {
   expect screen.press("").contains(verdict)
   expect screen.put_before_target("a::x").contains(verdict) and screen.order() == "y x t"
 }
+
+// The open dialog's title and text, without its border or what's on either side of it.
+fn Screen.dialog(edit self) -> Text {
+  var words = List<Text>(), is_inside = false
+  for line in @render().text().lines() {
+    cells = line.char_list()
+    if cells.size < 72 { continue }
+    if cells[8] == '╭' { is_inside = true }
+    if cells[8] == '╰' { break }
+    if is_inside {
+      words.push(cells[9..71].map(cell => "{cell}").join("").replace("─", ""))
+    }
+  }
+
+  squeezed(words.join(" "))
+}
+
+test "a correction is called one, before and after" {
+  replace_case("p::t", [("failed/mon.txt", "a::x c::y p::t")])
+  var screen = open()
+  screen.press("\tsr")
+  expect screen.dialog().starts_with(
+    "Correct a result This run is already filed as failed. Another answer changes that. What did"
+  )
+  expect screen.press("p")
+    .contains("Filed mon.txt as passed, in place of failed. Explanations: 3 before, 1 now.")
+  expect screen.press("r").contains("This run is already filed as passed.")
+  expect screen.press("f")
+    .contains("Filed mon.txt as failed, in place of passed. Explanations: 1 before, 3 now.")
+}
+
+test "after a result removes the list of explanations, r doesn't correct it" {
+  replace_case("p::t", [("failed/mon.txt", "a::x p::t"), ("waiting/order-2.txt", "a::x p::t")])
+  var screen = open()
+  screen.press("\t\tr")
+  expect screen.dialog().starts_with("Result What did")
+  expect screen.press("p").contains("Filed order-2.txt as passed. Explanations: 1 before, 0 now.")
+  expect screen.session.focused_name() == "order"
+  expect screen.press("r").contains("No order is waiting")
+}
