@@ -1103,3 +1103,69 @@ test "after a result removes the list of explanations, r doesn't correct it" {
   expect screen.session.focused_name() == "order"
   expect screen.press("r").contains("No order is waiting")
 }
+
+// Each run that's on the disk, as its name and status.
+fn runs_on_disk() -> List<(Text, Status)> {
+  case_folder.load("case").runs.map(run => (run.name, run.status))
+}
+
+// She presses a key, or else another copy of the program moves the selected run.
+type Turn = key(u8) | moved_elsewhere(Status)
+
+test "whatever leads to it, she's told before and after a filed result changes, and only then" (
+  turns: [Turn; 12],
+) {
+  set_time_limit(120s)
+  keys: List<Str> = ["\t", back_tab, down, "s", "e", "l", escape, "r", "rp", "rf", "rx", "p"]
+  var screen = open()
+  screen.press("e\t")
+  for turn in turns {
+    match turn {
+      :moved_elsewhere(status) => {
+        name = screen.app.book.runs[screen.app.run_cursor].name
+        (_, from) = runs_on_disk().first_where(run => run.0 == name) else panic("a run was lost")
+        if from != status { _ = case_folder.set_status("case", name, from, status) }
+      }
+      :key(choice) => {
+        key = keys[choice % keys.size]
+        if key is "rp" | "rf" | "rx" { screen.press("r") }
+        (question, before) = (screen.dialog(), runs_on_disk())
+        text = screen.press(if key is "rp" | "rf" | "rx" { key[1..] } else { key })
+        after = runs_on_disk()
+        (name, from) = before.first_where(run => not after.has(run)) else continue
+        (_, to) = after.first_where(run => run.0 == name) else panic("a run was lost")
+        if from is :waiting {
+          expect question.starts_with("Result What did")
+          expect text.contains("Filed {name} as {to.label}. Explanations")
+        } else {
+          warning = "This run is already filed as {from.label}. Another answer changes that."
+          expect question.starts_with("Correct a result {warning} What did")
+          expect text.contains("Filed {name} as {to.label}, in place of {from.label}. Explanations")
+        }
+      }
+    }
+  }
+}
+
+test "however the list of explanations goes, its focus goes to the order, and no other moves" {
+  replace_case("p::t", [("failed/mon.txt", "a::x p::t"), ("waiting/order-2.txt", "a::x p::t")])
+  var screen = open()
+  screen.press(each("", "\t", "\t\t", back_tab, back_tab + back_tab, "\t\t?" + escape))
+  had_focus = screen.session.focused_name() else panic("nothing has the focus")
+
+  // Each is the keys before and after a pass arrives that leaves no explanation.
+  (before, after) = each(("", "l"), ("", "e"), ("r", "p"), ("r", "x"), ("r", "{escape}l"))
+  screen.press(before)
+  Fs.write_file("case/passed/tue.txt", run_text("a::x p::t"))
+
+  // If her answer can't be saved, the list goes while the question is still open.
+  is_refused = after is "p" | "x" and each(false, true)
+  if is_refused { Disk.failing_changes = [0] }
+  screen.press(after)
+  if is_refused { screen.press(each(escape, after)) }
+
+  expect screen.app.book.explanations.count() == 0
+  expect screen.session.focused_name() == if had_focus == "runs" { "runs" } else { "order" }
+  screen.press("\t")
+  expect screen.session.focused_name() == if had_focus == "runs" { "order" } else { "runs" }
+}
