@@ -23,6 +23,7 @@ None.
 12. After I press `b` on a test other than the target, it runs before the target, and no test runs
     between them.
 13. `b` never leaves a test out, and puts back no test but the selected one.
+14. I'm always told before I change a result that's already filed.
 
 ## Other rules
 - She may leave tests out and move whole suites, as well as rearrange the tests in a suite.
@@ -59,6 +60,10 @@ None.
   than that of any other export in the folder.
 - `r` asks about the selected run if it's waiting, or else about the latest waiting run. Exporting
   an order selects it. In the list of runs, `r` always asks about the selected one.
+- The question about a passed, failed or set-aside run is titled "Correct a result", and begins with
+  a warning. If her answer moves the run, the notice says which status it had.
+- If the list of explanations disappears while it has the focus, or had it before the question
+  opened, the focus goes to the order.
 - If a result can't be saved, she's asked about the same run again, wherever its file now is.
 - A reload keeps the order, the selection and the undo. Tests that are new are left out, and those
   that no run names any more are dropped.

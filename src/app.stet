@@ -37,6 +37,8 @@ pub type App {
   pub readonly asked_run: Size? = none,
   pub notice: Notice? = none,
   pub is_showing_help: Bool = false,
+  // The list of explanations has the focus, or had it when a dialog opened.
+  pub is_in_explanations: Bool = false,
 }
   // What's shown is never left over from an earlier casebook.
   claim @design.is_for(@book.value) and @verdict == verdict.of(@book.value)
@@ -71,6 +73,8 @@ fn order_like(book: Casebook, tests: [Size]) -> Order {
 }
 
 pub fn App.selected(self) -> Item { @design.rows[@cursor].item }
+
+pub fn App.has_dialog(self) -> Bool { @asked_run is not none or @is_showing_help }
 
 pub fn App.explanation_at(self, number: Size) -> Explanation {
   @book.explanations.get(number) else panic("the list shows only explanations that exist")
@@ -265,9 +269,9 @@ pub fn App.answer(edit self, status: Status) {
   count_before = @book.explanations.count()
   @show_run(name, status)
   change = "Explanations: {count_before.with_commas()} before, {@book.explanations.count().with_commas()} now."
-  @notice = Notice {
-    text: "Filed {name} as {status.label}. {if @load_problem is none { change } else { "" }}",
-  }
+  replaced = if run.status is :waiting { "" } else { ", in place of {run.status.label}" }
+  filed = "Filed {name} as {status.label}{replaced}."
+  @notice = Notice { text: if @load_problem is none { "{filed} {change}" } else { filed } }
 }
 
 // A change that failed may have been made anyway, or failed because the folder has changed.

@@ -56,7 +56,7 @@ pub fn show(edit app: App) {
   if ui.is_pressed(:char('q'), help: "quit") { ui.quit() }
 
   // A dialog lists its own keys.
-  if app.asked_run is none and not app.is_showing_help { ui.key_help() } else { ui.label("") }
+  if app.has_dialog() { ui.label("") } else { ui.key_help() }
   if app.asked_run is some(at) { result_dialog(edit app, at) }
   if app.is_showing_help { help.show(edit app.is_showing_help) }
 }
@@ -199,8 +199,13 @@ fn failing_width(total: Tally, columns: Size) -> Size {
 
 fn explanations_panel(edit app: App) {
   count = app.book.explanations.count()
-  if count == 0 { return }
+  if count == 0 {
+    // Left to itself, the focus could go to the runs, where r corrects a result.
+    if replace(edit app.is_in_explanations, false) { ui.focus("order") }
+    return
+  }
 
+  if not app.has_dialog() { app.is_in_explanations = ui.has_focus("explanations") }
   ui.panel(
     "{count.with_commas()} {if count == 1 { "explanation" } else { "explanations" }}",
     height: :percent(30),
@@ -249,8 +254,16 @@ fn end_of(name: Str, columns: Size) -> Text {
 }
 
 fn result_dialog(edit app: App, at: Size) {
-  ui.dialog("result", "Result", width: :fixed(64), gap: 1, () => {
-    run = app.book.runs[at]
+  run = copy app.book.runs[at]
+  title = if run.status is :waiting { "Result" } else { "Correct a result" }
+  ui.dialog("result", title, width: :fixed(64), gap: 1, () => {
+    if run.status is not :waiting {
+      ui.text(
+        "This run is already filed as {run.status.label}. Another answer changes that.",
+        style: warning_style,
+      )
+    }
+
     path = case_folder.path_of(app.folder, run.status, run.name).display()
     ui.text("What did {app.book.short_name(app.book.target())} do in {path}?")
     if run.tests != app.design.tests {

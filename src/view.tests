@@ -230,7 +230,8 @@ test "an old result can only be changed from the list of runs" {
   screen.press("rp")
   expect screen.press("r").contains("No order is waiting") and io.exists("case/failed/monday")
   screen.press("\t" + down)
-  expect screen.press("rx").contains("Filed tuesday as set aside. Explanations: 6 before, 9 now.")
+  expect screen.press("rx")
+    .contains("Filed tuesday as set aside, in place of passed. Explanations: 6 before, 9 now.")
   expect screen.press("rp").contains("Explanations: 9 before, 6 now.")
 }
 
