@@ -1170,3 +1170,39 @@ test "however the list of explanations goes, its focus goes to the order, and no
   screen.press("\t")
   expect screen.session.focused_name() == if had_focus == "runs" { "order" } else { "runs" }
 }
+
+test "an export that she has edited takes no result until she's been asked again" {
+  replace_case("p::t", [("failed/mon.txt", "a::x c::y p::t")])
+  var screen = open()
+  screen.press("se")
+  expect io.read_text("case/waiting/order-2.txt") == run_text("a::x p::t")
+  io.save("case/waiting/order-2.txt", run_text("c::y a::x p::t"))
+
+  expect screen.press("rf").contains("Can't save the result: case/waiting/order-2.txt has changed.")
+  expect io.exists("case/waiting/order-2.txt") and screen.app.book.explanations.count() == 3
+  expect screen.dialog().contains("That isn't the order on the screen.")
+  expect screen.press("f").contains("Filed order-2.txt as failed. Explanations: 3 before, 2 now.")
+}
+
+test "a blank line and another run don't stop a result" {
+  replace_case("p::t", [("failed/mon.txt", "a::x c::y p::t")])
+  var screen = open()
+  screen.press("se")
+  io.save("case/waiting/order-2.txt", "a::x\n\np::t\n")
+  Fs.write_file("case/set-aside/mon.txt", run_text("a::x c::y p::t"))
+  expect screen.press("rf").contains("Filed order-2.txt as failed. Explanations: 3 before, 1 now.")
+}
+
+test "an answer about the old target doesn't count for the new one" {
+  replace_case("p::t", [
+    ("failed/mon.txt", "a::x c::y p::t"),
+    ("waiting/order-2.txt", "c::y a::x p::t"),
+  ])
+  var screen = open()
+  screen.press("r")
+  io.save("case/target.txt", "c::y\n")
+  files = copy Fs.files
+  expect screen.press("p").contains("Can't save the result: case/target.txt has changed.")
+  expect Fs.files == files
+  expect screen.dialog().contains("What did c::y do in case/waiting/order-2.txt?")
+}
