@@ -252,6 +252,22 @@ pub fn App.answer(edit self, status: Status) {
       and from == asked.status
   }
 
+  // It counts only for the target and the order that she was asked about.
+  claim before case_folder.set_status(folder, name, from, _) {
+    (old @asked_run) is some(at)
+      and (old @book).runs.get(at) is some(asked)
+      and case_folder.was_read_as(
+        case_folder.target_path(folder),
+        [(old @book).target()],
+        (old @book).tests,
+      )
+      and case_folder.was_read_as(
+        case_folder.path_of(folder, from, name),
+        asked.tests,
+        (old @book).tests,
+      )
+  }
+
   // It's never dropped, unless the run already has it.
   claim if (old @asked_run) is some(at) and (old @book).runs.get(at) is some(asked) {
     case_folder.set_status.calls.size == Int(asked.status != status)

@@ -56,8 +56,10 @@ pub fn load(folder: Path) -> Casebook {
   book
 }
 
+pub fn target_path(folder: Path) -> Path { "{folder}/target.txt" }
+
 fn read_target(folder: Path) -> Text {
-  path: Path = "{folder}/target.txt"
+  path = target_path(folder)
   advice = "It should have one line, with the name of the test that fails."
   text = io.read_text(path) catch e { fail Problem { message: "{e.unquoted()}. {advice}" } }
   [target] = casebook.names_in(text) else fail Problem { message: "{path.display()}: {advice}" }
@@ -164,6 +166,13 @@ pub fn latest_waiting(runs: [Run]) -> Size? {
 fn export_number(name: Str) -> u32? {
   digits = try (try name.strip_prefix("order-")).strip_suffix(".txt")
   u32.of(try digits.to_int())
+}
+
+// The file has been read during this call, and named just these tests, in this order.
+pub spec fn was_read_as(path: Path, tests: [Size], all: [Text]) -> Bool {
+  any io.read_text(file, _) returned text {
+    file == path and casebook.stand_for(tests, casebook.names_in(text), all)
+  }
 }
 
 // Moves a run to another subfolder, and returns its name there. That gets a number in front if the

@@ -70,7 +70,7 @@ spec fn are_distinct(all: [Text]) -> Bool {
 }
 
 // Each of the numbers is the position in `all` of the matching name.
-spec fn stand_for(numbers: [Size], named: [Str], all: [Text]) -> Bool {
+pub spec fn stand_for(numbers: [Size], named: [Str], all: [Text]) -> Bool {
   numbers.size == named.size
     and every at, number in numbers { number < all.size and all[number] == named[at] }
 }

@@ -1206,3 +1206,62 @@ test "an answer about the old target doesn't count for the new one" {
   expect Fs.files == files
   expect screen.dialog().contains("What did c::y do in case/waiting/order-2.txt?")
 }
+
+// What a file may have by the time that she answers, and what she's then told of it.
+table RunEdit | text: Str                            | fault: Str? {
+  untouched   | "a::x\np::t\nc::y\n"                 | none
+  padded      | "\u{feff}\n a::x\t\r\n\np::t \nc::y" | none
+  reordered   | "c::y\np::t\na::x\n"                 | " has changed."
+  cut_short   | "a::x\np::t\n"                       | " has changed."
+  extended    | "a::x\np::t\nc::y\nd::new\n"         | " has changed."
+  repeated    | "a::x\na::x\np::t\nc::y\n"           | " has changed."
+  emptied     | ""                                   | " has changed."
+  removed     | ""                                   | ": no such file or folder"
+}
+
+table TargetEdit | text: Str       | fault: Str? {
+  untouched      | "p::t"          | none
+  padded         | "\n  p::t \r\n" | none
+  replaced       | "a::x\n"        | " has changed."
+  extended       | "p::t\na::x\n"  | " has changed."
+  emptied        | ""              | " has changed."
+  removed        | ""              | ": no such file or folder"
+}
+
+table answer_key(status: Status) -> Str {
+  :passed    => "p"
+  :failed    => "f"
+  :set_aside => "x"
+  :waiting   => escape
+}
+
+test "any answer is filed if its run and the target are as she was asked, and otherwise none is" {
+  set_time_limit(120s)
+  (from, to) = (each(Status.all), each(Status.passed, Status.failed, Status.set_aside))
+  (run_edit, target_edit) = (each(RunEdit.all), each(TargetEdit.all))
+  path = case_folder.path_of("case", from, "run")
+  replace_case("p::t", [])
+  Fs.write_file(path.display(), RunEdit.untouched.text)
+  var screen = open()
+  screen.press("\tr")
+
+  if run_edit is :removed { io.remove(path) } else { io.save(path, run_edit.text) }
+  io.save("case/target.txt", target_edit.text)
+  if target_edit is :removed { io.remove("case/target.txt") }
+  files = copy Fs.files
+  screen.press(answer_key(to))
+
+  fault = target_edit.fault.map(fault => "case/target.txt{fault}")
+    else run_edit.fault.map(fault => "{path.display()}{fault}")
+  if fault is some(reason) {
+    expect screen.app.notice?.text == "Can't save the result: {reason}" and Fs.files == files
+
+    // She's asked again as soon as the folder loads.
+    io.save(path, RunEdit.untouched.text)
+    io.save("case/target.txt", "p::t")
+    screen.press("l")
+    expect screen.dialog().contains("do in {path.display()}?")
+  } else {
+    expect runs_on_disk() == [("run", to)] and screen.dialog() == ""
+  }
+}
