@@ -24,6 +24,7 @@ None.
     between them.
 13. `b` never leaves a test out, and puts back no test but the selected one.
 14. I'm always told before I change a result that's already filed.
+15. My answer counts only for the order and the target that I was asked about.
 
 ## Other rules
 - She may leave tests out and move whole suites, as well as rearrange the tests in a suite.
@@ -64,6 +65,10 @@ None.
   a warning. If her answer moves the run, the notice says which status it had.
 - If the list of explanations disappears while it has the focus, or had it before the question
   opened, the focus goes to the order.
+- An answer is refused if `target.txt` no longer names just the target, or the run's file no longer
+  has the same tests in the same order, even after the target. The notice names `target.txt` if
+  both have changed, and says why if one can't be read. That goes for the status that the run
+  already has, too. Changes to other files don't stop a result.
 - If a result can't be saved, she's asked about the same run again, wherever its file now is.
 - A reload keeps the order, the selection and the undo. Tests that are new are left out, and those
   that no run names any more are dropped.

@@ -1,5 +1,6 @@
 // The state of the interface, and what the researcher can do to it.
-import ./case_folder
+import io
+import ./case_folder { Problem }
 import ./casebook { Casebook, Run, Status }
 import ./design { Design, is_order_for }
 import ./explanations { Explanation }
@@ -268,18 +269,26 @@ pub fn App.answer(edit self, status: Status) {
       )
   }
 
-  // It's never dropped, unless the run already has it.
+  // It's never dropped, unless the run already has it, or a file isn't as it was loaded.
   claim if (old @asked_run) is some(at) and (old @book).runs.get(at) is some(asked) {
-    case_folder.set_status.calls.size == Int(asked.status != status)
+    case_folder.set_status.calls.size
+      == Int(asked.status != status and case_folder.check_unchanged never failed)
   }
 
   asked_at = @asked_run.take() else panic("there's no question to answer")
   run = copy @book.runs[asked_at]
-  if run.status == status { return }
+  name = {
+    case_folder.check_unchanged(@folder, @book.value, run)
+    if run.status == status { return }
+    case_folder.set_status(@folder, run.name, run.status, status)
+  } catch e {
+    reason = match e {
+      Problem(problem) => problem.message
+      io.Error(error) => error.unquoted()
+    }
 
-  name = case_folder.set_status(@folder, run.name, run.status, status) catch e {
     @follow_up = :ask_again(asked_at)
-    return @report_failure("Can't save the result: {e.unquoted()}")
+    return @report_failure("Can't save the result: {reason}")
   }
 
   count_before = @book.explanations.count()

@@ -168,6 +168,23 @@ fn export_number(name: Str) -> u32? {
   u32.of(try digits.to_int())
 }
 
+// Fails unless target.txt and the run's file still name what they did when `book` was loaded.
+pub fn check_unchanged(folder: Path, book: Casebook, run: Run) {
+  claim succeeds == (check_names never failed)
+
+  check_names(target_path(folder), [book.target()], book.tests)
+  check_names(path_of(folder, run.status, run.name), run.tests, book.tests)
+}
+
+fn check_names(path: Path, tests: [Size], all: [Text]) {
+  claim succeeds == was_read_as(path, tests, all)
+
+  text = io.read_text(path)
+  if casebook.names_in(text) != tests.map(test => all[test][..]) {
+    fail Problem { message: "{path.display()} has changed." }
+  }
+}
+
 // The file has been read during this call, and named just these tests, in this order.
 pub spec fn was_read_as(path: Path, tests: [Size], all: [Text]) -> Bool {
   any io.read_text(file, _) returned text {
