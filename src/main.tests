@@ -1,4 +1,5 @@
 // These tests run the real main on a fake terminal. Time is simulated, so waiting takes no time.
+import file_details
 import sockets { FakeSignals }
 import system { FakeEnv, FakeLog, FakeStdin, FakeStdout }
 import unix { FakeTerminal }
@@ -57,4 +58,20 @@ test "an order is exported in one sitting, and gets its result in the next" {
   Stdin.after(1s, "rpq")
   expect main() == 0
   expect io.read_text("case/passed/order-2.txt") == "pay::total\ncart::add\ncart::drop\n"
+}
+
+test "it doesn't start if a run is a link, unless that's hidden or a backup" {
+  run_as_written()
+  for path in ["waiting/plan.txt", "passed/plan.txt"] { Fs.write_file("case/{path}", "pay::total") }
+  Fs.write_file("outside.txt", "pay::total")
+  targets: List<Path> = ["plan.txt", "gone.txt", "../../outside.txt"]
+  name = each("today", ".#today", "today~")
+  file_details.make_symlink(targets[each(0..3)], "case/waiting/{name}")
+  Stdin.after(1s, "q")
+  if name == "today" {
+    expect main() == 1
+    expect Log.lines == ["detective: case/waiting/today is a link. Put a copy in its place"]
+  } else {
+    expect main() == 0 and Stdout.out.contains(" 3 runs ")
+  }
 }

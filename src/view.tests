@@ -1,4 +1,5 @@
 // A Session runs the view with no terminal.
+import file_details
 import io
 import ./samples { disk_with, run_text }
 
@@ -1264,4 +1265,41 @@ test "any answer is filed if its run and the target are as she was asked, and ot
   } else {
     expect runs_on_disk() == [("run", to)] and screen.dialog() == ""
   }
+}
+
+test "a run that has become a link takes no result" {
+  replace_case("p::t", [
+    ("failed/mon.txt", "a::x p::t"),
+    ("waiting/plan.txt", "a::x p::t"),
+    ("waiting/today", "a::x p::t"),
+    ("passed/plan.txt", "c::y p::t"),
+  ])
+  var screen = open()
+  screen.press("r")
+  io.remove("case/waiting/today")
+  file_details.make_symlink("plan.txt", "case/waiting/today")
+  expect screen.press("p").contains("The screen is out of date: case/waiting/today is a link.")
+  expect io.list_names("case/waiting") == ["plan.txt", "today"]
+
+  io.remove("case/waiting/today")
+  io.save("case/waiting/today", run_text("a::x p::t"))
+  screen.press("l")
+  expect screen.press("p").contains("Order alone can't explain the failure")
+}
+
+test "her passes don't stop counting when their subfolder becomes a link" {
+  replace_case("p::t", [("failed/mon.txt", "a::x c::y p::t"), ("passed/tue.txt", "a::x c::y p::t")])
+  var screen = open()
+  io.rename("case/passed", "case/ci")
+  file_details.make_symlink(if each(true, false) { "ci-old" } else { "ci" }, "case/passed")
+  var text = screen.press("l")
+  expect text.contains(" 2 runs ") and text.contains("Order alone can't explain the failure")
+  expect text.contains(
+    "The screen is out of date: case/passed is a link. Put a copy in its place. Fix that, and press l."
+  )
+
+  io.remove("case/passed")
+  text = screen.press("l")
+  expect text.contains(" 1 run ") and text.contains(" 3 explanations ")
+  expect not text.contains("out of date")
 }
