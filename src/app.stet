@@ -269,6 +269,11 @@ pub fn App.answer(edit self, status: Status) {
       )
   }
 
+  // A link could read another file once it had moved.
+  claim before case_folder.set_status(folder, name, from, _) {
+    case_folder.was_no_link(case_folder.path_of(folder, from, name))
+  }
+
   // It's never dropped, unless the run already has it, or a file isn't as it was loaded.
   claim if (old @asked_run) is some(at) and (old @book).runs.get(at) is some(asked) {
     case_folder.set_status.calls.size

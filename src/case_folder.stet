@@ -1,6 +1,7 @@
 // A case on disk. target.txt names the test that fails, separator.txt may say what a suite is, and
 // each run is a file in the subfolder for its status. So exporting makes a new file, entering a
 // result renames it, and no run's file is ever rewritten.
+import file_details
 import io
 import ./casebook { BadRun, Casebook, Run, RunFile, Status }
 import ./names
@@ -15,6 +16,8 @@ table subfolder(status: Status) -> Str {
   :set_aside => "set-aside"
 }
 
+fn subfolder_path(folder: Path, status: Status) -> Path { "{folder}/{subfolder(status)}" }
+
 pub fn path_of(folder: Path, status: Status, name: Str) -> Path {
   "{folder}/{subfolder(status)}/{name}"
 }
@@ -26,6 +29,12 @@ pub fn load(folder: Path) -> Casebook {
       and if result.separator is some(given) {
         any test in result.tests { test.contains(given) }
       }
+  }
+
+  // No subfolder is a link, and nor is any run.
+  claim if succeeds {
+    (every status: Status { was_no_link(subfolder_path(folder, status)) })
+      and every run in result.runs { was_no_link(path_of(folder, run.status, run.name)) }
   }
 
   target = read_target(folder)
@@ -117,11 +126,18 @@ fn read_runs(folder: Path) -> List<RunFile> {
 }
 
 fn run_names(folder: Path, status: Status) -> List<Text> {
-  listed = io.list_names("{folder}/{subfolder(status)}") catch io.Error { reason: :missing, .. } {
+  listed = io.list_names(subfolder_path(folder, status)) catch io.Error { reason: :missing, .. } {
     []
   }
 
   listed.filter(name => not is_ignored(name))
+}
+
+// The path itself has been looked at during this call, and wasn't a symbolic link.
+pub spec fn was_no_link(path: Path) -> Bool {
+  any file_details.metadata(file, follow) returned found {
+    file == path and not follow and found?.kind != :link
+  }
 }
 
 // Hidden files are left by editors, file managers and unfinished saves. The others are editors'
@@ -138,7 +154,7 @@ pub fn export(folder: Path, text: Str) -> Text {
     any io.save_new(path, _, _) returned _ { path == path_of(folder, :waiting, result) }
   }
 
-  io.make_folders("{folder}/{subfolder(:waiting)}")
+  io.make_folders(subfolder_path(folder, :waiting))
   taken = Status.all.flat_map(status => run_names(folder, status))
   var number = max(taken.size, taken.filter_map(name => export_number(name)).max() else 0)
   loop {
@@ -224,7 +240,7 @@ fn move_run(folder: Path, from: Path, to: Status, name: Str) -> Text {
     any io.rename_new(_, path, _) returned _ { path == path_of(folder, to, result) }
   }
 
-  io.make_folders("{folder}/{subfolder(to)}")
+  io.make_folders(subfolder_path(folder, to))
   var number = 0
   loop {
     number += 1

@@ -178,3 +178,42 @@ test "however a move is cut short, the run is kept, with at most one of the resu
   expect results.is_empty() or results == [from] or results == [to]
   if is_done { expect copies.map(run => run.status) == [to] }
 }
+
+test "a link in place of any run or subfolder is named, wherever it points" {
+  for path in ["case/ci/run", "outside/run"] { Fs.write_file(path, "pay::total\n") }
+  status = each(Status.all)
+  io.make_folders(subfolder_path("case", status))
+  link = if each(true, false) {
+    subfolder_path("case", status)
+  } else {
+    path_of("case", status, "a")
+  }
+
+  io.remove_tree(link)
+
+  // From one place or the other, these lead to a folder, a run, nothing, and the link itself.
+  targets: List<Path> = [
+    "ci", "../ci/run", "../outside", "/here/outside/run", "gone", "a", "passed",
+  ]
+  file_details.make_symlink(targets[each(0..7)], link)
+  expect problem() == "{link.display()} is a link. Put a copy in its place"
+}
+
+test "a link that's hidden or a backup is ignored" {
+  status = each(Status.all)
+  io.make_folders(subfolder_path("case", status))
+  file_details.make_symlink("gone", path_of("case", status, each(".#a", "a~", "#a#")))
+  expect runs() == [("run-9", :passed), ("run-10", :failed)]
+}
+
+test "links are followed for the case's own folder, target.txt and separator.txt" {
+  io.rename("case/target.txt", "case/name")
+  io.save("case/colons", "::")
+  file_details.make_symlink("name", "case/target.txt")
+  file_details.make_symlink("colons", "case/separator.txt")
+  io.rename("case", "real")
+  file_details.make_symlink("real", "case")
+  expect load("case").separator == "::" and runs().size == 2
+  book = load("case")
+  check_unchanged("case", book, book.runs[0])
+}

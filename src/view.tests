@@ -1303,3 +1303,53 @@ test "her passes don't stop counting when their subfolder becomes a link" {
   expect text.contains(" 1 run ") and text.contains(" 3 explanations ")
   expect not text.contains("out of date")
 }
+
+// Moves a subfolder or a run out of the way, and leaves a link, which may be broken.
+fn replace_by_link(path: Path, is_broken: Bool) {
+  io.rename(path, "case/moved")
+  file_details.make_symlink(if is_broken { "gone" } else { "/here/case/moved" }, path)
+}
+
+test "no answer goes through a link that's appeared since the load, and no other link stops one" {
+  set_time_limit(120s)
+  (from, to) = (each(Status.all), each(Status.passed, Status.failed, Status.set_aside))
+  replace_case("p::t", [])
+  for name in ["passed", "failed", "waiting", "set-aside"] { io.make_folders("case/{name}") }
+  run = case_folder.path_of("case", from, "run")
+  io.save(run, "p::t\n")
+  var screen = open()
+  screen.press("\tr")
+
+  // With none, the link is the run itself.
+  linked: Status? = each(none, :passed, :failed, :waiting, :set_aside)
+  link: Path = if linked is some(status) { "case/{status.label.replace(" ", "-")}" } else { run }
+  replace_by_link(link, is_broken: each(false, true))
+  files = copy Fs.files
+  screen.press(answer_key(to))
+
+  problem = "{link.display()} is a link. Put a copy in its place"
+  is_swap = (from, to) is (:passed, :failed) | (:failed, :passed)
+  if linked is none or linked == from or linked == to or (linked == :set_aside and is_swap) {
+    expect screen.app.notice?.text == "Can't save the result: {problem}" and Fs.files == files
+  } else {
+    expect io.exists(case_folder.path_of("case", to, "run"))
+  }
+
+  expect screen.press("l").contains("The screen is out of date: {problem}.")
+}
+
+test "no order is exported through a link, and a link elsewhere doesn't stop an export" {
+  io.make_folders("case/waiting")
+  var screen = open()
+  link: Path = "case/{each("waiting", "passed")}"
+  replace_by_link(link, is_broken: each(false, true))
+  files = copy Fs.files
+  text = screen.press("e")
+  problem = "{link.display()} is a link. Put a copy in its place"
+  expect text.contains("out of date: {problem}")
+  if link.display() == "case/waiting" {
+    expect text.contains("Can't export the order: {problem}") and Fs.files == files
+  } else {
+    expect text.contains("Exported case/waiting/order-")
+  }
+}
