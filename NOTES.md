@@ -25,6 +25,7 @@ None.
 13. `b` never leaves a test out, and puts back no test but the selected one.
 14. I'm always told before I change a result that's already filed.
 15. My answer counts only for the order and the target that I was asked about.
+16. If a run or a subfolder is a link, the folder doesn't load, and I'm told which.
 
 ## Other rules
 - She may leave tests out and move whole suites, as well as rearrange the tests in a suite.
@@ -35,8 +36,9 @@ None.
 - A power cut while a result is being entered can leave the run under both its old status and its
   new one, but never as both passed and failed. A correction from one of those to the other goes by
   way of `set-aside/`, and may be left there if it's cut short. Entering the result again settles it.
-- A run that's a symbolic link is moved as a link. If a move breaks a link, the folder doesn't load
-  until she mends it.
+- A result is refused if its run has become a link since the last load, or a subfolder that it
+  would move from, to or by way of has. An export is refused if any subfolder is a link, as it is
+  if one can't be read. No other link stops either, though the screen is then out of date.
 - Blank lines and spaces around a test's name are ignored.
 - In a sentence on the screen, a test's name of over 200 bytes has its middle cut out.
 - Only a test that some run names can be a spoiler or a cleaner, so "One explanation is left" means

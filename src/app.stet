@@ -1,6 +1,5 @@
 // The state of the interface, and what the researcher can do to it.
-import io
-import ./case_folder { Problem }
+import ./case_folder
 import ./casebook { Casebook, Run, Status }
 import ./design { Design, is_order_for }
 import ./explanations { Explanation }
@@ -213,7 +212,7 @@ pub fn App.export(edit self) {
   }
 
   name = case_folder.export(@folder, @book.file_text(@design.tests)) catch e {
-    return @report_failure("Can't export the order: {e.unquoted()}")
+    return @report_failure("Can't export the order: {case_folder.describe(e)}")
   }
 
   @show_run(name, :waiting)
@@ -287,13 +286,8 @@ pub fn App.answer(edit self, status: Status) {
     if run.status == status { return }
     case_folder.set_status(@folder, run.name, run.status, status)
   } catch e {
-    reason = match e {
-      Problem(problem) => problem.message
-      io.Error(error) => error.unquoted()
-    }
-
     @follow_up = :ask_again(asked_at)
-    return @report_failure("Can't save the result: {reason}")
+    return @report_failure("Can't save the result: {case_folder.describe(e)}")
   }
 
   count_before = @book.explanations.count()

@@ -9,6 +9,14 @@ import ./names
 // What went wrong, in words for the user.
 pub data Problem { message: Text }
 
+pub fn describe(error: io.Error) -> Text {
+  match error.reason {
+    :link => "{error.path} is a link. Put a copy in its place"
+    :changed => "{error.path} has changed."
+    else => error.unquoted()
+  }
+}
+
 table subfolder(status: Status) -> Str {
   :passed    => "passed"
   :failed    => "failed"
@@ -39,7 +47,7 @@ pub fn load(folder: Path) -> Casebook {
 
   target = read_target(folder)
   separator = read_separator(folder)
-  files = read_runs(folder) catch e { fail Problem { message: e.unquoted() } }
+  files = read_runs(folder) catch e { fail Problem { message: describe(e) } }
   if files.is_empty() {
     fail Problem {
       message: "there are no runs in {folder.display()}/failed or {folder.display()}/passed",
@@ -114,10 +122,22 @@ fn read_runs(folder: Path) -> List<RunFile> {
     }
   }
 
+  claim if succeeds {
+    (every status: Status { was_no_link(subfolder_path(folder, status)) })
+      and every file in result { was_no_link(path_of(folder, file.status, file.name)) }
+  }
+
   var files = List<RunFile>()
-  for status in Status.all {
+  for at, status in Status.all {
+    invariant every done in Status.all[..at] { was_no_link(subfolder_path(folder, done)) }
+    invariant every file in files { was_no_link(path_of(folder, file.status, file.name)) }
+
     for name in run_names(folder, status) {
-      files.push(RunFile { name, status, text: io.read_text(path_of(folder, status, name)) })
+      invariant every file in files { was_no_link(path_of(folder, file.status, file.name)) }
+
+      path = path_of(folder, status, name)
+      refuse_link(path)
+      files.push(RunFile { name, status, text: io.read_text(path) })
     }
   }
 
@@ -126,11 +146,20 @@ fn read_runs(folder: Path) -> List<RunFile> {
 }
 
 fn run_names(folder: Path, status: Status) -> List<Text> {
+  refuse_link(subfolder_path(folder, status))
   listed = io.list_names(subfolder_path(folder, status)) catch io.Error { reason: :missing, .. } {
     []
   }
 
   listed.filter(name => not is_ignored(name))
+}
+
+// A run that's a link could read another file once it's moved, and a subfolder that's a broken link
+// would look as if it had no runs.
+fn refuse_link(path: Path) {
+  claim succeeds == was_no_link(path)
+
+  if file_details.metadata(path, follow: false)?.kind == :link { fail io.error(path, :link) }
 }
 
 // The path itself has been looked at during this call, and wasn't a symbolic link.
@@ -154,8 +183,8 @@ pub fn export(folder: Path, text: Str) -> Text {
     any io.save_new(path, _, _) returned _ { path == path_of(folder, :waiting, result) }
   }
 
-  io.make_folders(subfolder_path(folder, :waiting))
   taken = Status.all.flat_map(status => run_names(folder, status))
+  io.make_folders(subfolder_path(folder, :waiting))
   var number = max(taken.size, taken.filter_map(name => export_number(name)).max() else 0)
   loop {
     number += 1
@@ -184,21 +213,23 @@ fn export_number(name: Str) -> u32? {
   u32.of(try digits.to_int())
 }
 
-// Fails unless target.txt and the run's file still name what they did when `book` was loaded.
+// Fails unless target.txt and the run's file still name what they did when `book` was loaded, and
+// neither the run nor its subfolder has become a link.
 pub fn check_unchanged(folder: Path, book: Casebook, run: Run) {
-  claim succeeds == (check_names never failed)
+  claim succeeds == (check_names never failed and refuse_link never failed)
 
   check_names(target_path(folder), [book.target()], book.tests)
-  check_names(path_of(folder, run.status, run.name), run.tests, book.tests)
+  path = path_of(folder, run.status, run.name)
+  refuse_link(subfolder_path(folder, run.status))
+  refuse_link(path)
+  check_names(path, run.tests, book.tests)
 }
 
 fn check_names(path: Path, tests: [Size], all: [Text]) {
   claim succeeds == was_read_as(path, tests, all)
 
   text = io.read_text(path)
-  if casebook.names_in(text) != tests.map(test => all[test][..]) {
-    fail Problem { message: "{path.display()} has changed." }
-  }
+  if casebook.names_in(text) != tests.map(test => all[test][..]) { fail io.error(path, :changed) }
 }
 
 // The file has been read during this call, and named just these tests, in this order.
@@ -211,7 +242,7 @@ pub spec fn was_read_as(path: Path, tests: [Size], all: [Text]) -> Bool {
 // Moves a run to another subfolder, and returns its name there. That gets a number in front if the
 // name is taken, by another run or by the copy that a power cut during this move can leave.
 pub fn set_status(folder: Path, name: Str, from: Status, to: Status) -> Text {
-  claim never uses files except [move_run]
+  claim never uses files except [move_run, refuse_link]
   claim before move_run(_, moved, _, _) {
     moved == path_of(folder, from, name)
       or any move_run(case, _, status, _) returned parked { moved == path_of(case, status, parked) }
@@ -223,11 +254,13 @@ pub fn set_status(folder: Path, name: Str, from: Status, to: Status) -> Text {
     }
   }
 
+  refuse_link(subfolder_path(folder, to))
   var path = path_of(folder, from, name)
 
   // A move that's cut short can leave the file at both ends. So a correction goes by way of
   // set-aside, where a run counts for nothing, and can't end up as both a pass and a failure.
   if from.outcome is not none and to.outcome is not none {
+    refuse_link(subfolder_path(folder, :set_aside))
     path = path_of(folder, :set_aside, move_run(folder, path, :set_aside, name))
   }
 

@@ -1338,18 +1338,32 @@ test "no answer goes through a link that's appeared since the load, and no other
   expect screen.press("l").contains("The screen is out of date: {problem}.")
 }
 
-test "no order is exported through a link, and a link elsewhere doesn't stop an export" {
+test "a subfolder that's a link stops an export, and a run that's one doesn't" {
   io.make_folders("case/waiting")
   var screen = open()
-  link: Path = "case/{each("waiting", "passed")}"
+  is_run = each(false, true)
+  link: Path = if is_run { "case/passed/tuesday" } else { "case/{each("waiting", "passed")}" }
   replace_by_link(link, is_broken: each(false, true))
   files = copy Fs.files
   text = screen.press("e")
   problem = "{link.display()} is a link. Put a copy in its place"
   expect text.contains("out of date: {problem}")
-  if link.display() == "case/waiting" {
-    expect text.contains("Can't export the order: {problem}") and Fs.files == files
+  if is_run {
+    expect text.contains("Exported case/waiting/order-3.txt.")
   } else {
-    expect text.contains("Exported case/waiting/order-")
+    expect text.contains("Can't export the order: {problem}") and Fs.files == files
   }
+}
+
+test "the explanations' focus goes to the order, even if the question comes back as they go" {
+  replace_case("p::t", [("failed/mon.txt", "a::x p::t"), ("waiting/order-2.txt", "a::x p::t")])
+  var screen = open()
+  screen.press("\t\tr")
+  file_details.make_symlink("gone", "case/passed")
+  expect screen.press("p").contains("Can't save the result")
+  io.remove("case/passed")
+  Fs.write_file("case/passed/tue.txt", run_text("a::x p::t"))
+  expect screen.press("l").contains("What did p::t do in case/waiting/order-2.txt?")
+  screen.press(each("p", escape))
+  expect screen.session.focused_name() == "order"
 }
