@@ -1367,3 +1367,21 @@ test "the explanations' focus goes to the order, even if the question comes back
   screen.press(each("p", escape))
   expect screen.session.focused_name() == "order"
 }
+
+test "with long names, b doesn't hide the order, even when the screen is out of date" {
+  size = each(190, 1000)
+  (x, y, t) = ("a::{"x".repeat(size)}", "c::{"y".repeat(size)}", "p::{"t".repeat(size)}")
+  replace_case(t, [("failed/monday.txt", "{x} {t}"), ("passed/tuesday.txt", "{x} {y} {t}")])
+  var screen = open(), text = screen.press(down + "b")
+  if each(false, true) {
+    io.save("case/passed/short", x)
+    text = screen.press("lb")
+    expect text.contains("The screen is out of date: case/passed/short doesn't run p::t")
+    expect text.contains("t. Fix that, and press l.")
+  }
+
+  expect screen.highlighted().starts_with("• …xxx") and shows_division(text, 1, 0)
+  expect text.contains("One explanation is left: a::x") and text.contains("x spoils, and c::y")
+  expect text.contains("y cleans up.") and text.contains("x now runs just before the target.")
+  expect text.ends_with("? help q quit")
+}
