@@ -1385,3 +1385,79 @@ test "with long names, b doesn't hide the order, even when the screen is out of 
   expect text.contains("y cleans up.") and text.contains("x now runs just before the target.")
   expect text.ends_with("? help q quit")
 }
+
+// A name of any length, with a filling that wraps well or badly, or takes more room than its bytes.
+data LongName { size: Padding, filling: u8 }
+
+fn LongName.spelled(self, start: Str, max_bytes: Size = 3000) -> Text {
+  fillings: List<Str> = ["x", "a b ", "{"w".repeat(41)} ", "字", "\t", "\u{2028}", "\x0b", "\x01"]
+  "{start}{fillings[@filling % fillings.size].repeat(@size).first_bytes(min(@size, max_bytes))}z"
+}
+
+// Each run is its status and its tests, where 0 is the target. Each case has another verdict.
+const runs_by_verdict: List<List<(Status, List<Size>)>> = [
+  [(:failed, [1, 0]), (:passed, [1, 0, 2])],
+  [(:failed, [0, 1, 2])],
+  [(:failed, [1, 0]), (:failed, [2, 0])],
+  [(:passed, [1, 2, 0])],
+  [(:failed, [1, 2, 0])],
+  [(:failed, [1, 0, 2])],
+  [(:failed, [3, 0, 1])],
+  [(:failed, [1, 0]), (:passed, [1, 2, 0])],
+]
+
+type ExtraCells = Size where it <= 20
+
+test "whatever the names, the verdict and the notices, the selected row stays in view" (
+  drawn: [LongName; 7],
+  extra: (ExtraCells, ExtraCells),
+  is_smallest: Bool,
+  verdict: u8,
+  choices: [u8; 5],
+) {
+  set_time_limit(120s)
+  starts: List<Str> = ["p::t", "a::x", "c::y", "p::s"]
+  tests = List.filled_by(4, at => drawn[at].spelled(starts[at]))
+  part = drawn[4].spelled("case", max_bytes: 240)
+  folder: Path = "./{part}/{part}/{part}"
+  io.make_folders(folder)
+  io.save(case_folder.target_path(folder), tests[0])
+  for at, (status, numbers) in runs_by_verdict[verdict % runs_by_verdict.size] {
+    name = drawn[5 + at].spelled("run-{at}", max_bytes: 240)
+    path = case_folder.path_of(folder, status, name)
+    Fs.write_file(path.display().trim_prefix("./"), numbers.map(test => tests[test]).join("\n"))
+  }
+
+  size = if is_smallest { (80, 24) } else { (80 + extra.0, 24 + extra.1) }
+  var screen = Screen { app: App.open(folder), session: ui.Session.new(size) }
+  keys: List<Str> = [
+    "{end_key}b",
+    "nb",
+    "s",
+    "es",
+    "e",
+    "erp",
+    "erx",
+    "\t\r",
+    "\trx{back_tab}",
+    "l",
+  ]
+  for turn, choice in choices {
+    // From here on, the screen is out of date as well.
+    if turn == 2 {
+      io.make_folders("{folder}/waiting")
+      io.save(case_folder.path_of(folder, :waiting, drawn[6].spelled("bad", max_bytes: 240)), "")
+      screen.press("l")
+    }
+
+    text = screen.press(keys[choice % keys.size])
+    expect text.ends_with("q quit") and (turn < 2 or text.contains("Fix that, and press l."))
+
+    expect screen.session.focused_name() == "order"
+    row = screen.highlighted()
+    expect match screen.app.selected() {
+      :suite(suite) => row.starts_with(screen.app.book.suites[suite])
+      :test(_) => row.contains("z")
+    }
+  }
+}
