@@ -26,6 +26,7 @@ None.
 14. I'm always told before I change a result that's already filed.
 15. My answer counts only for the order and the target that I was asked about.
 16. If a run or a subfolder is a link, the folder doesn't load, and I'm told which.
+17. At 80 by 24 or larger, the selected row of the order is in view, unless a dialog covers it.
 
 ## Other rules
 - She may leave tests out and move whole suites, as well as rearrange the tests in a suite.
@@ -40,7 +41,10 @@ None.
   would move from, to or by way of has. An export is refused if any subfolder is a link, as it is
   if one can't be read. No other link stops either, though the screen is then out of date.
 - Blank lines and spaces around a test's name are ignored.
-- In a sentence on the screen, a test's name of over 200 bytes has its middle cut out.
+- In a sentence on the screen, a test's name of over 200 bytes has its middle cut out, and so does a
+  run's in the verdict. If the sentences would hide the order's selected row, those names are cut
+  shorter, and a long notice or reason for being out of date loses its middle too. Outside a dialog,
+  a tab or a line break in a sentence is shown as a space.
 - Only a test that some run names can be a spoiler or a cleaner, so "One explanation is left" means
   among those. Runs that are waiting or set aside still add their tests to the list.
 - A test other than the target may run twice in a recorded run, and its last turn before the target

@@ -3,8 +3,8 @@
 // In order of preference, so that `tests/test_cart.py::test_add` isn't split at its dot.
 const suite_separators: List<Text> = ["::", " > ", "#", ".", "/"]
 
-// The heading and the verdict name up to three tests, and have to leave room at 80 by 24.
-const max_shown_bytes = 200
+// A name in a sentence is never longer than this, and is shorter if the screen is crowded.
+pub const max_shown_bytes = 200
 
 // Returns a test's suite, and the rest of its name. The suite is empty if the name has none.
 pub fn split(name: Str, separator: Str?) -> (Str, Str) {
@@ -60,9 +60,9 @@ fn find_last_outside_brackets(name: Str, separator: Str) -> Size? {
 }
 
 // Cuts the middle out of a name that's too long for a sentence, as one with data in it may be.
-pub fn shortened(name: Str) -> Text {
-  if name.size <= max_shown_bytes { return name }
-  "{name.first_bytes(max_shown_bytes * 3 / 4)}…{name.last_bytes(max_shown_bytes / 4)}"
+pub fn shortened(name: Str, max_bytes: Size = max_shown_bytes) -> Text {
+  if name.size <= max_bytes { return name }
+  "{name.first_bytes(max_bytes * 3 / 4)}…{name.last_bytes(max_bytes / 4)}"
 }
 
 // A key that sorts run-2 before run-10. Each number in the name is preceded by its length.

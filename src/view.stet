@@ -8,8 +8,13 @@ import ./design { Row }
 import ./explanations { Explanation, Tally }
 import ./help
 import ./names
+import ./sentences { Sentences }
 
 const max_char_bytes = 4
+
+// The border of the order's panel, its columns' titles, and the selected row.
+const min_order_rows = 4
+const explanations_percent = 30
 
 const failure_style = Style { color: :red }
 const pass_style = Style { color: :green }
@@ -30,12 +35,28 @@ const explanation_columns = [
 
 // This runs again after every key, so the state may change only inside a handler.
 pub fn show(edit app: App) {
+  ui.with_size((columns, rows) => {
+    whole_screen(edit app, sentences.fitted(app, columns, rows_for_sentences(app, rows)))
+  })
+}
+
+// What's left after the order, the line of keys, and any explanations and their division.
+fn rows_for_sentences(app: App, rows: Size) -> Int {
+  left = rows - min_order_rows - 1
+  if app.book.explanations.count() == 0 {
+    left
+  } else {
+    left - rows * explanations_percent / 100 - 1
+  }
+}
+
+fn whole_screen(edit app: App, said: Sentences) {
   ui.intercept_keys(_ => {
     app.notice = none
     false
   })
 
-  summary(app)
+  summary(app, said)
   ui.row(() => {
     order_panel(edit app)
     runs_panel(edit app)
@@ -43,7 +64,7 @@ pub fn show(edit app: App) {
 
   division(app.design.total)
   explanations_panel(edit app)
-  messages(app)
+  messages(app, said)
   if ui.is_pressed(:char('s'), help: "suggest") { app.suggest() }
   if ui.is_pressed(:char('e'), help: "export") { app.export() }
   if ui.is_pressed(:char('r'), help: "result") {
@@ -61,8 +82,8 @@ pub fn show(edit app: App) {
   if app.is_showing_help { help.show(edit app.is_showing_help) }
 }
 
-fn summary(app: App) {
-  ui.text("Why does {app.book.short_name(app.book.target())} fail?", style: Style { bold: true })
+fn summary(app: App, said: Sentences) {
+  ui.text(said.heading, style: Style { bold: true })
   style = match app.verdict {
     :not_the_order(_, _) | :needs_no_spoiler(_) | :unexplained => Style {
       color: :yellow,
@@ -72,17 +93,18 @@ fn summary(app: App) {
     :never_failed | :several_suspects(_) => Style {}
   }
 
-  ui.text(app.verdict.describe(app.book.value), style: style)
+  ui.text(said.verdict, style: style)
 }
 
-fn messages(app: App) {
-  if app.notice is some(notice) {
-    ui.text(notice.text, style: if notice.is_error { error_style } else { Style { color: :cyan } })
+fn messages(app: App, said: Sentences) {
+  if said.notice is some(text) {
+    ui.text(
+      text,
+      style: if app.notice?.is_error == true { error_style } else { Style { color: :cyan } },
+    )
   }
 
-  if app.load_problem is some(problem) {
-    ui.text("The screen is out of date: {problem}. Fix that, and press l.", style: error_style)
-  }
+  if said.problem is some(text) { ui.text(text, style: error_style) }
 }
 
 fn order_panel(edit app: App) {
@@ -208,7 +230,7 @@ fn explanations_panel(edit app: App) {
   if not app.has_dialog() { app.is_in_explanations = ui.has_focus("explanations") }
   ui.panel(
     "{count.with_commas()} {if count == 1 { "explanation" } else { "explanations" }}",
-    height: :percent(30),
+    height: :percent(explanations_percent),
     () => {
       app.explanation_cursor = ui.table_list(
         "explanations",

@@ -1461,3 +1461,37 @@ test "whatever the names, the verdict and the notices, the selected row stays in
     }
   }
 }
+
+test "at any height, a name is cut short only if the order needs the room" {
+  (x, y, t) = ("a::{"x".repeat(190)}", "c::{"y".repeat(190)}", "p::{"t".repeat(190)}")
+  replace_case(t, [("failed/monday.txt", "{x} {t}"), ("passed/tuesday.txt", "{x} {y} {t}")])
+  rows = each(24..=40)
+  var screen = open((80, rows))
+  screen.press(down + "b")
+  expect screen.highlighted().starts_with("• …xxx")
+
+  // Uncut, the sentences take 12 rows, and the rest of the screen takes 13.
+  expect screen.render().text().replace("\n", "").contains(t) == (rows >= 25)
+}
+
+test "a notice that shrinks a long list leaves its selected row in view" {
+  long = "x".repeat(300)
+  others = List.filled_by(60, number => "p::other_{number}").join(" ")
+  replace_case("p::t{long}", [("failed/monday.txt", "{others} p::x{long}1 p::t{long}")])
+  var screen = open((100, 60))
+  screen.select("p::x{long}1")
+  io.save("case/failed/short", "p::x")
+  screen.session.resize((80, 24))
+  for keys in ["", "l", "b"] {
+    screen.press(keys)
+    expect screen.highlighted().contains("x1")
+  }
+}
+
+test "the warning of a correction is in view, even if the question is too tall for the screen" {
+  target = "p::{"t\u{2028}".repeat(60)}t"
+  replace_case(target, [])
+  Fs.write_file("case/failed/{"mon\n".repeat(60)}.txt", target)
+  var screen = open()
+  expect screen.press("\tr").contains("This run is already filed as failed.")
+}
