@@ -41,6 +41,14 @@ Once no order divides them, `s` suggests the first of these checks that you have
 Waiting and set-aside runs count as not yet run. There's no suggestion if the checks are all done,
 if the same order has both passed and failed, or if the screen is out of date.
 
+## Entering a result
+
+Your answer counts only for the order and the target that you're asked about. If the run's file or
+`target.txt` has changed since it was loaded, nothing is filed. You're told which, and asked again.
+
+In the list of runs, `r` asks about the selected run, whatever its status. If it's already filed, the
+question is titled "Correct a result", and warns you first.
+
 ## Your own case
 
 A case is a folder. To load earlier runs, copy them into it.
@@ -58,6 +66,10 @@ just once, but needn't have every test. An exported order has the same form.
 
 In all four subfolders, hidden files and editors' backups are ignored. A backup is a file whose name
 ends with `~`, or both begins and ends with `#`. Any other name is a run, even `monday.txt.bak`.
+
+Neither a run nor one of those subfolders may be a symbolic link. If one is, the folder doesn't load
+until you put a copy in its place. Links are followed for the case's own folder, and for
+`target.txt` and `separator.txt` if they lead to a file inside it.
 
 Without `separator.txt`, a test's suite is guessed to be its name up to the last `::`. If it has
 none, then ` > `, `#`, `.` and `/` are tried in turn. Anything in brackets or parentheses is skipped,
@@ -77,9 +89,17 @@ With 10,000 tests and 100 runs, it loads in a fraction of a second and uses abou
 suggestion takes under 0.2 seconds. Time and memory grow with the square of the number of tests:
 50,000 take about 5 seconds and 2 GB.
 
+## Limits
+
+- Every line of a run that isn't blank is a test, even `# seed 41`.
+- Names must match exactly, so two that only look alike are two tests.
+- Only the four subfolders are read, spelled just so.
+- A suite comes from the start of a name, so `test_add (shop.CartTest)` has to be rewritten to have
+  one.
+
 ## What's proved
 
-Each proof is about the runs as they were last loaded, so it doesn't cover a file that you've changed
+Each proof is about the files as they were last read, so it doesn't cover one that you've changed
 since. These are only tested: that the program doesn't crash, and that it can load, export and save a
 result when nothing is wrong with the folder or the disk.
 
@@ -87,6 +107,9 @@ result when nothing is wrong with the folder or the disk.
   file's tests, in order, and no test is made up. A run that doesn't have the target just once is
   refused. Finding every run in the folder is only tested, and so are reading `target.txt`, the
   subfolders' names, and splitting a file into names.
+- **Links.** The folder loads only if each subfolder and each run was looked at, and wasn't a link.
+  A run is looked at again before it takes a result. That you're told which is the link is only
+  tested, and so is that no result or export goes into a subfolder that has become one.
 - **The separator.** It's the one line of its file that isn't empty, and there's none only if
   there's no such file. Each test's suite is its name up to the first separator, and a name that
   lacks it has no suite. The same runs keep the same explanations with any separator as with none.
@@ -139,6 +162,10 @@ result when nothing is wrong with the folder or the disk.
   each line. Likewise, a new result moves the file of the run that you're asked about to the
   subfolder for your answer, and moves no other file. Which run you're asked about is only tested,
   and so is that an export moves no file.
+- **What an answer counts for.** A run is moved only if `target.txt` and the run's file have just
+  been read again, and still have the target and the order that were loaded. A change in the instant
+  between that and the move isn't noticed. That you're told why an answer is refused, and are asked
+  again, is only tested.
 - **No run is overwritten or deleted.** The program only reads, makes folders, creates new files and
   renames to names that are free. That a moved run is still found afterward is only tested.
 
@@ -146,11 +173,12 @@ result when nothing is wrong with the folder or the disk.
 
 - The screen: its words, the order of its rows, that each number is drawn in its place, and which
   key does what.
+- That you're warned before you change a result that's already filed, and where the focus goes.
+- That at 80 by 24 or larger, no name, verdict or notice hides the order's selected row.
 - That editors' backups are ignored, and stay where they are.
 - Undoing a change, keeping your order through a reload, and gathering it if the suites change.
 - That `b` keeps the test selected and in view, and changes neither your list nor your undo if the
-  test already runs just before the target. With very long names, its notice can hide the list (see
-  REVIEWS.md).
+  test already runs just before the target.
 - That a suggestion keeps your selection, that waiting runs and the runs' names don't change it, and
   which waiting run its notice names.
 - That after one failed run of 600 tests in 40 suites, at most 22 suggested runs narrow the

@@ -1,5 +1,8 @@
 # Reviews
 
+The three bugs in the two reviews of 2027-01-08 are fixed, and the owner has answered their questions.
+README.md and NOTES.md say what holds now.
+
 ## 2027-01-08, at a349987
 
 Two small bugs. Neither loses a run, and both need unusual input.
