@@ -133,8 +133,6 @@ fn read_runs(folder: Path) -> List<RunFile> {
     invariant every file in files { was_no_link(path_of(folder, file.status, file.name)) }
 
     for name in run_names(folder, status) {
-      invariant every file in files { was_no_link(path_of(folder, file.status, file.name)) }
-
       path = path_of(folder, status, name)
       refuse_link(path)
       files.push(RunFile { name, status, text: io.read_text(path) })
