@@ -16,6 +16,8 @@ const max_char_bytes = 4
 const min_order_rows = 4
 const explanations_percent = 30
 
+pub const question_columns = 64
+
 const failure_style = Style { color: :red }
 const pass_style = Style { color: :green }
 const warning_style = Style { color: :yellow }
@@ -278,7 +280,7 @@ fn end_of(name: Str, columns: Size) -> Text {
 fn result_dialog(edit app: App, at: Size) {
   run = copy app.book.runs[at]
   title = if run.status is :waiting { "Result" } else { "Correct a result" }
-  ui.dialog("result", title, width: :fixed(64), gap: 1, () => {
+  ui.dialog("result", title, width: :fixed(question_columns), gap: 1, () => {
     if run.status is not :waiting {
       ui.text(
         "This run is already filed as {run.status.label}. Another answer changes that.",

@@ -1,54 +1,15 @@
-// A Session runs the view with no terminal.
 import file_details
 import io
-import ./samples { disk_with, run_text }
-
-const down = "\x1b[B"
-const right = "\x1b[C"
-const left = "\x1b[D"
-const home_key = "\x1b[H"
-const end_key = "\x1b[F"
-const back_tab = "\x1b[Z"
-const escape = "\x1b"
-const shift_down = "\x1b[1;2B"
-
-// The list has these rows: cart, add, drop, user, new, pay, tax, total. Of the 16 explanations, the
-// runs leave 6: add cleaned by tax, new by add or tax, and drop by add, tax or nothing.
-with Fs, Disk, FileInfo, FileControl = disk_with([
-  ("failed/monday", "cart::add cart::drop user::new pay::total pay::tax"),
-  ("passed/tuesday", "user::new cart::add pay::tax pay::total"),
-])
-
-// Puts another case in place of the usual one. Each run is its path in the folder, and its tests.
-fn replace_case(target: Str, runs: [(Str, Str)]) {
-  io.remove_tree("case")
-  Fs.write_file("case/target.txt", target)
-  for (path, tests) in runs { Fs.write_file("case/{path}", run_text(tests)) }
+import ./samples { run_text }
+import ./screens/cases {
+  OwnName, open_on_failure, replace_case, swapped, use_pytest_case, usual_disk,
+}
+import ./screens/driver {
+  Screen, answer_key, arranging_keys, back_tab, down, end_key, escape, home_key, left, open, right,
+  shift_down, shows_division,
 }
 
-type Screen { app: App, session: ui.Session }
-
-fn open(size: (Int, Int) = (80, 24)) -> Screen {
-  Screen { app: App.open("case"), session: ui.Session.new(size) }
-}
-
-fn Screen.render(edit self) -> Frame {
-  @session.render((edit provider) => with ui.View = edit provider { show(edit @app) })
-}
-
-// Returns what's on the screen afterward, with one space between words.
-fn Screen.press(edit self, keys: Str) -> ignorable Text {
-  @session.send_keys(keys, uses_alt: false)
-  squeezed(@render().text())
-}
-
-fn Screen.highlighted(edit self) -> Text { squeezed(ui.highlighted_text(@render())) }
-
-fn squeezed(text: Str) -> Text { text.words().list().join(" ") }
-
-fn Screen.order(self) -> Text {
-  @app.design.tests.map(test => names.split(@app.book.tests[test], @app.book.separator).1).join(" ")
-}
+with Fs, Disk, FileInfo, FileControl = usual_disk()
 
 test "it starts with the order that failed, which divides nothing" {
   var screen = open()
@@ -192,8 +153,6 @@ test "if the folder can't be reloaded, the screen says so until it can" {
   expect not screen.press("l").contains("out of date")
 }
 
-const swapped = "cart::drop\ncart::add\nuser::new\npay::total\npay::tax\n"
-
 test "an order is exported, and its result leaves what the division said" {
   (key, folder, kept) = each(("f", "failed", 5), ("p", "passed", 1))
   var screen = open()
@@ -324,16 +283,6 @@ test "after a restart, the export gets the result, and not a plan that she left 
   screen.press("rp")
   expect io.list_names("case/waiting") == ["plan"]
   expect io.read_text("case/passed/order-4.txt") == "pay::total\ncart::drop\n"
-}
-
-// A name that she gave a file, which may look much like an export's.
-data OwnName { start: u8, digits: [u8; 3], digit_count: u8, end: u8 }
-
-fn OwnName.spelled(self) -> Text {
-  starts: List<Str> = ["order-", "order-0", "order-+", "2-order-", "order", "a", "plan"]
-  ends: List<Str> = [".txt", ".txt~", " copy.txt", ""]
-  number = @digits.first_items(@digit_count % 4).map(digit => "{digit % 10}").join("")
-  "{starts[@start % starts.size]}{number}{ends[@end % ends.size]}"
 }
 
 test "whatever else is waiting, the latest export gets the result" (own_names: [OwnName; 3]) {
@@ -498,12 +447,6 @@ fn Screen.listed_names(self, is_wanted: fn(Row) -> Bool) -> Text {
   listed.join(" ")
 }
 
-// Each choice picks a key that changes the order, or moves in it.
-fn arranging_keys(choices: [u8]) -> Text {
-  keys: List<Str> = ["[", "]", "\{", "}", " ", "b", "u", "s", "n", "t", down, left, right, "\t\r"]
-  choices.first_items(12).map(choice => keys[choice % keys.size]).join("")
-}
-
 // Each is an experiment's choices of keys.
 type Experiments = List<List<u8>> where it.size <= 5
 
@@ -528,18 +471,6 @@ test "any investigation keeps the true explanation, and goes as the division sai
     expect book.tests[..2] == ["cart::add", "cart::drop"]
     expect book.explanations.has(Explanation { spoiler: 1, cleaner: 0 })
   }
-}
-
-// Every row of the list by name, with marks for the selected one and those that are left out.
-fn Screen.listing(self) -> List<Text> {
-  @app.design.rows.map(row => {
-    mark = if row.item == @app.selected() { " <" } else { "" }
-    match row.item {
-      :suite(suite) => "{@app.book.suites[suite]}{mark}"
-      :test(test) if @app.design.order.includes(test) => "{@app.book.tests[test]}{mark}"
-      :test(test) => "{@app.book.tests[test]} ×{mark}"
-    }
-  })
 }
 
 test "tests that come and go change no other row, nor the selection or the undo" (
@@ -642,10 +573,6 @@ fn use_go_case() {
   replace_case("TestPay/card", [("failed/monday.txt", run)])
 }
 
-fn shows_division(text: Str, failing: Size, passing: Size) -> Bool {
-  text.contains(" {failing} left if it fails") and text.contains(" {passing} left if it passes")
-}
-
 test "her separator keeps a Go test's subtests together" {
   use_go_case()
   io.save("case/separator.txt", "/")
@@ -685,13 +612,6 @@ test "a suite ends at the first separator, and at nothing else" {
   expect ["• uses std::vector ", "• totals > adds ", "(no suite)", "• smoke "].all(
     row => text.contains(row)
   )
-}
-
-fn use_pytest_case() {
-  replace_case("f.py::t", [
-    ("failed/a", "f.py::K::c f.py::s f.py::t"),
-    ("passed/b", "f.py::K::c f.py::t"),
-  ])
 }
 
 test "the separator decides whether a cleaner is within reach" {
@@ -756,13 +676,6 @@ fn Screen.test_listing(self) -> List<Text> {
 
 fn Screen.explanations(self) -> List<Explanation> {
   List.filled_by(@app.book.explanations.count(), number => @app.explanation_at(number))
-}
-
-// Returns the lines of the new file.
-fn Screen.export(edit self) -> List<Text> {
-  @press("e")
-  name = @app.book.runs[@app.run_cursor].name
-  io.read_text("case/waiting/{name}").lines().map(line => Text(line))
 }
 
 // She rearranges the list, changes separator.txt, and then reloads or exports.
@@ -941,12 +854,6 @@ test "a suggestion is listed as a copy is, keeps her selection, and can be undon
   expect screen.listing() == suggested
 }
 
-// Selects a test with the keys that she'd use.
-fn Screen.select(edit self, name: Str) {
-  test = @app.book.tests.find_where(other => other == name) else panic("there's no such test")
-  @press(home_key + down.repeat(@app.design.row_of(:test(test))))
-}
-
 // Presses b on a test, which has to stay selected and get its notice. Returns the screen's text.
 fn Screen.put_before_target(edit self, name: Str) -> ignorable Text {
   @select(name)
@@ -955,11 +862,6 @@ fn Screen.put_before_target(edit self, name: Str) -> ignorable Text {
   expect text.contains("{name} now runs just before the target.") and @app.selected() == selected
   expect @highlighted().starts_with("• {names.split(name, none).1}")
   text
-}
-
-fn open_on_failure(tests: Str) -> Screen {
-  replace_case("p::t", [("failed/monday.txt", tests)])
-  open()
 }
 
 test "b moves a test down to the target, and that order is exported" {
@@ -1064,22 +966,6 @@ test "she's told when no explanation fits, and b doesn't change that" {
   var screen = open()
   expect screen.press("").contains(verdict)
   expect screen.put_before_target("a::x").contains(verdict) and screen.order() == "y x t"
-}
-
-// The open dialog's title and text, without its border or what's on either side of it.
-fn Screen.dialog(edit self) -> Text {
-  var words = List<Text>(), is_inside = false
-  for line in @render().text().lines() {
-    cells = line.char_list()
-    if cells.size < 72 { continue }
-    if cells[8] == '╭' { is_inside = true }
-    if cells[8] == '╰' { break }
-    if is_inside {
-      words.push(cells[9..71].map(cell => "{cell}").join("").replace("─", ""))
-    }
-  }
-
-  squeezed(words.join(" "))
 }
 
 test "a correction is called one, before and after" {
@@ -1227,13 +1113,6 @@ table TargetEdit | text: Str       | fault: Str? {
   extended       | "p::t\na::x\n"  | " has changed."
   emptied        | ""              | " has changed."
   removed        | ""              | ": no such file or folder"
-}
-
-table answer_key(status: Status) -> Str {
-  :passed    => "p"
-  :failed    => "f"
-  :set_aside => "x"
-  :waiting   => escape
 }
 
 test "any answer is filed if its run and the target are as she was asked, and otherwise none is" {
