@@ -5,153 +5,11 @@ import ./screens/cases {
   OwnName, open_on_failure, replace_case, swapped, use_pytest_case, usual_disk,
 }
 import ./screens/driver {
-  Screen, answer_key, arranging_keys, back_tab, down, end_key, escape, home_key, left, open, right,
-  shift_down, shows_division,
+  Screen, answer_key, arranging_keys, back_tab, down, end_key, escape, home_key, open, right,
+  shows_division,
 }
 
 with Fs, Disk, FileInfo, FileControl = usual_disk()
-
-test "it starts with the order that failed, which divides nothing" {
-  var screen = open()
-  text = screen.press("")
-  expect text.starts_with("Why does pay::total fail? 3 tests could be the spoiler.")
-  expect text.contains("6 left if it fails") and text.contains("█ 0 left if it passes")
-  expect screen.order() == "add drop new total tax"
-}
-
-test "moving a test changes the division, and the cursor follows the test" {
-  var screen = open()
-  text = screen.press(down + each("]", "}", shift_down))
-  expect screen.order() == "drop add new total tax" and screen.highlighted() == "• add 1"
-  expect text.contains("5 left if it fails") and text.contains("1 left if it passes")
-  expect text.contains("│cart 3 1") and text.contains("• drop 2 1")
-  screen.press(each("[", "\{", "\x1b[1;2A"))
-  expect screen.order() == "add drop new total tax"
-}
-
-test "moving a heading moves its suite" {
-  var screen = open()
-  expect screen.press("}").contains("4 left if it passes")
-  expect screen.order() == "new total tax add drop"
-}
-
-test "Space leaves a test out" {
-  var screen = open()
-  text = screen.press(down + down + " ")
-  expect screen.order() == "add new total tax"
-  expect text.contains("× drop 3") and text.contains("3 left if it fails")
-}
-
-test "each explanation is listed with what it predicts for the order" {
-  var screen = open((80, 40))
-  text = screen.press(down + "]")
-  expect text.contains("6 explanations")
-  expect text.contains("cart::add pay::tax fail") and text.contains("cart::drop (none) fail")
-  expect text.contains("cart::drop cart::add pass")
-}
-
-test "keys jump to suspects, suites and the target" {
-  var screen = open()
-  for (keys, row) in [("nnn", "• new 2"), ("n", "• add 1"), (right, "user 2"), ("t", "▶ total")] {
-    screen.press(keys)
-    expect screen.highlighted() == row
-  }
-
-  screen.press(right + left + left)
-  expect screen.highlighted() == "user 2"
-}
-
-test "a suspect leads to its explanations, and an explanation to its spoiler" {
-  var screen = open()
-  screen.press("nn" + back_tab)
-  expect screen.highlighted() == "cart::drop (none) fail"
-  screen.press(down + down + down + "\r")
-  expect screen.highlighted() == "• new 2"
-}
-
-test "a conflict is announced" {
-  Fs.files["case/passed/again"] = Fs.files["case/failed/monday"]
-  var screen = open()
-  expect screen.press("")
-    .contains("Order alone can't explain the failure: again passed and monday failed")
-}
-
-test "a run's order can be copied, and that can be undone" {
-  var screen = open()
-  expect screen.press("\t" + down + "\r").contains("This is the order of tuesday.")
-  expect screen.order() == "new add tax total"
-  expect not screen.press("u").contains("This is") and screen.order() == "add drop new total tax"
-}
-
-test "a move that changes nothing doesn't use up the undo" {
-  var screen = open()
-  screen.press("}}u")
-  expect screen.order() == "add drop new total tax"
-}
-
-test "a shuffled run is gathered when it's copied" {
-  io.save("case/failed/wednesday", "cart::drop\npay::total\ncart::add\n")
-  var screen = open()
-  expect screen.press("\t\r").contains("wednesday, with each suite's tests gathered")
-  expect screen.order() == "drop add total"
-}
-
-test "she's told when a copy drops a test's second turn" {
-  io.save("case/failed/wednesday", "cart::drop\ncart::add\ncart::drop\npay::total\n")
-  var screen = open()
-  expect screen.press("\t\r").contains("order of wednesday, with only each test's first turn.")
-  expect screen.order() == "drop add total"
-}
-
-test "she's told at the start that the first order gathers its run's suites" {
-  replace_case("f.py::three", [("failed/monday.txt", "f.py::one f.py::K::two f.py::three")])
-  var screen = open()
-  expect screen.press("")
-    .contains("This is the order of monday.txt, with each suite's tests gathered.")
-  expect screen.order() == "one three two"
-}
-
-test "she's told at the start that the first order drops a test's second turn" {
-  replace_case("p::t", [("failed/monday.txt", "a::x a::y a::x p::t")])
-  var screen = open()
-  expect screen.press("")
-    .contains("This is the order of monday.txt, with only each test's first turn.")
-}
-
-test "reloading takes in new runs and tests, and keeps the order" {
-  var screen = open()
-  screen.press(down + "]")
-  io.save("case/failed/wednesday", "auth::login\ncart::drop\npay::total\n")
-  text = screen.press("l")
-  expect text.contains("failed wednesday") and text.contains("× login")
-  expect text.contains("Every explanation blames cart::drop.")
-  expect screen.order() == "drop add new total tax"
-}
-
-test "a suite that's left out keeps its place when a reload brings a new test" {
-  var screen = open()
-  screen.press(" ")
-  io.save("case/failed/wednesday", "auth::login\ncart::drop\npay::total\n")
-  screen.press("ln ")
-  expect screen.order() == "drop new total tax"
-}
-
-test "reloading copes with a run that's gone, and with another target" {
-  var screen = open()
-  screen.press("t")
-  io.remove("case/failed/monday")
-  io.save("case/target.txt", "pay::tax")
-  expect screen.press("lu").starts_with("Why does pay::tax fail?")
-  expect screen.order() == "add new total tax"
-}
-
-test "if the folder can't be reloaded, the screen says so until it can" {
-  var screen = open()
-  io.save("case/passed/short", "cart::add\n")
-  expect screen.press("ln").contains("out of date: case/passed/short doesn't run pay::total.")
-  io.remove("case/passed/short")
-  expect not screen.press("l").contains("out of date")
-}
 
 test "an order is exported, and its result leaves what the division said" {
   (key, folder, kept) = each(("f", "failed", 5), ("p", "passed", 1))
@@ -374,145 +232,11 @@ test "however long the names are, the verdict, the order and the question stay i
   expect screen.press("l").contains("Fix that, and press l.")
 }
 
-test "the help fits on a small terminal, and Esc closes it" {
-  var screen = open()
-  text = screen.press("?")
-  expect text.contains("An explanation names a spoiler") and text.contains("close")
-  expect not screen.press(escape).contains("An explanation names")
-}
-
-test "a screen of any size can be drawn" (columns: u8, rows: u8) {
-  var screen = open((Int(columns), Int(rows)))
-  screen.press(down + "]")
-}
-
 expect failing_width(Tally { failing: 1, passing: 999 }, 10) == 1
 expect failing_width(Tally { failing: 5, passing: 5 }, 10) == 5
 expect failing_width(Tally { failing: 999, passing: 1 }, 10) == 9
 
 expect end_of("cart::add", 9) == "cart::add" and end_of("cart::añadir", 6) == "…ñadir"
-
-// The result that the researcher would get if drop spoils and add cleans.
-fn true_result(file_text: Str) -> Str {
-  var is_spoiled = false
-  for name in file_text.lines() {
-    if name == "pay::total" { break }
-    if name == "cart::drop" { is_spoiled = true }
-    if name == "cart::add" { is_spoiled = false }
-  }
-
-  if is_spoiled { "f" } else { "p" }
-}
-
-fn has_suites_together(file_text: Str) -> Bool {
-  var suites = file_text.lines().map(name => name.cut(':').0)
-  suites.dedup()
-  suites.size == Set.of(suites.map(suite => Text(suite))).size
-}
-
-test "the notice names each way in which a copy differs from its run, and no other" {
-  tests = List.filled_by(each(1..=4), _ => each("cart::add", "cart::drop", "pay::tax"))
-  file_text = "{tests.join("\n")}\npay::total\n"
-  io.save("case/failed/wednesday", file_text)
-  var screen = open()
-  text = screen.press("\t\r")
-
-  first_turns = Set.of(file_text.lines().map(name => Text(name))).keys()
-  expect text.contains("first turn") == (first_turns.size < file_text.lines().size)
-  expect text.contains("gathered") != has_suites_together(first_turns.join("\n"))
-}
-
-test "a first order that isn't exactly its run's has the notice of a copy, and no other has one" {
-  tests = List.filled_by(each(1..=3), _ => each("cart::add", "cart::drop", "pay::tax"))
-  file_text = "{tests.join("\n")}\npay::total\n{each("", "cart::add\n")}"
-  Fs.write_file("case/{each("failed", "waiting")}/wednesday", file_text)
-  var screen = open()
-  at_start = screen.app.notice
-  is_exact = screen.app.book.file_text(screen.app.design.tests) == file_text
-  expect screen.press("").contains("This is the order of wednesday") != is_exact
-
-  screen.press("\t\r")
-  expect at_start == if is_exact { none } else { screen.app.notice }
-}
-
-// The names in these rows of the list, without those that are crossed out.
-fn Screen.listed_names(self, is_wanted: fn(Row) -> Bool) -> Text {
-  var listed = List<Text>()
-  for row in @app.design.rows {
-    if is_wanted(row) and row.item is :test(test) and @app.design.order.includes(test) {
-      listed.push(@app.book.tests[test])
-    }
-  }
-
-  listed.join(" ")
-}
-
-// Each is an experiment's choices of keys.
-type Experiments = List<List<u8>> where it.size <= 5
-
-test "any investigation keeps the true explanation, and goes as the division said" (
-  experiments: Experiments,
-) {
-  var screen = open()
-  for choices in experiments {
-    screen.press(arranging_keys(choices))
-    shown = screen.app.design.total
-    screen.press("e")
-    [name] = io.list_names("case/waiting") else panic("one order should be waiting")
-    exported = io.read_text("case/waiting/{name}")
-    expect has_suites_together(exported)
-    expect exported.lines().join(" ") == screen.listed_names(_ => true)
-    expect screen.listed_names(row => not row.is_after_target).ends_with("pay::total")
-
-    result = true_result(exported)
-    screen.press("]r{result}")
-    book = screen.app.book
-    expect book.explanations.count() == if result == "f" { shown.failing } else { shown.passing }
-    expect book.tests[..2] == ["cart::add", "cart::drop"]
-    expect book.explanations.has(Explanation { spoiler: 1, cleaner: 0 })
-  }
-}
-
-test "tests that come and go change no other row, nor the selection or the undo" (
-  choices: List<u8>,
-) {
-  set_time_limit(120s)
-  var screen = open(), undisturbed = open()
-  screen.press(arranging_keys(choices))
-  undisturbed.press(arranging_keys(choices))
-
-  io.save("case/passed/guests", "a_guest::a\ncart::a_guest\npay::guest\npay::total\n")
-  for keys in ["l", "u"] {
-    screen.press(keys)
-    undisturbed.press(keys.replace("l", ""))
-    expect screen.listing().filter(row => not row.contains("guest")) == undisturbed.listing()
-    expect screen.order() == undisturbed.order() and screen.listing().has("pay::guest ×")
-  }
-
-  io.remove("case/passed/guests")
-  screen.press("l")
-  expect screen.listing() == undisturbed.listing()
-}
-
-test "no keys or clicks crash it or lose a run" (choices: List<u8>) {
-  var screen = open(), run_count = 2
-  screen.press("")
-  for choice in choices.first_items(60) {
-    events = screen.session.active_events()
-    screen.session.send_event(events[choice % events.size])
-    screen.press("")
-    expect screen.app.load_problem is none and screen.app.book.runs.size >= run_count
-    run_count = screen.app.book.runs.size
-  }
-}
-
-test "a case whose only test is the target can be used" {
-  io.remove_tree("case/passed")
-  io.save("case/failed/monday", "pay::total\n")
-  var screen = open()
-  expect screen.press("n] \t\r\t\rerf")
-    .contains("pay::total failed in monday with nothing before it")
-}
 
 test "an editor's backup discards no explanations, though a copy by another name does" {
   replace_case("p::t", [

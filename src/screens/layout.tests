@@ -1,0 +1,49 @@
+// What the screen shows, at any size.
+import io
+import ./cases { usual_disk }
+import ./driver { down, escape, open }
+
+with Fs, Disk, FileInfo, FileControl = usual_disk()
+
+test "it starts with the order that failed, which divides nothing" {
+  var screen = open()
+  text = screen.press("")
+  expect text.starts_with("Why does pay::total fail? 3 tests could be the spoiler.")
+  expect text.contains("6 left if it fails") and text.contains("█ 0 left if it passes")
+  expect screen.order() == "add drop new total tax"
+}
+
+test "each explanation is listed with what it predicts for the order" {
+  var screen = open((80, 40))
+  text = screen.press(down + "]")
+  expect text.contains("6 explanations")
+  expect text.contains("cart::add pay::tax fail") and text.contains("cart::drop (none) fail")
+  expect text.contains("cart::drop cart::add pass")
+}
+
+test "a conflict is announced" {
+  Fs.files["case/passed/again"] = Fs.files["case/failed/monday"]
+  var screen = open()
+  expect screen.press("")
+    .contains("Order alone can't explain the failure: again passed and monday failed")
+}
+
+test "a case whose only test is the target can be used" {
+  io.remove_tree("case/passed")
+  io.save("case/failed/monday", "pay::total\n")
+  var screen = open()
+  expect screen.press("n] \t\r\t\rerf")
+    .contains("pay::total failed in monday with nothing before it")
+}
+
+test "the help fits on a small terminal, and Esc closes it" {
+  var screen = open()
+  text = screen.press("?")
+  expect text.contains("An explanation names a spoiler") and text.contains("close")
+  expect not screen.press(escape).contains("An explanation names")
+}
+
+test "a screen of any size can be drawn" (columns: u8, rows: u8) {
+  var screen = open((Int(columns), Int(rows)))
+  screen.press(down + "]")
+}
