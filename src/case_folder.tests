@@ -1,6 +1,6 @@
 import file_details
 import tasks
-import ./samples { disk_with }
+import ./samples { disk_with, runs_on_disk }
 
 with Fs, Disk, FileInfo, FileControl = disk_with([
   ("failed/run-10", "a b pay::total"),
@@ -8,22 +8,20 @@ with Fs, Disk, FileInfo, FileControl = disk_with([
   ("passed/.DS_Store", "junk"),
 ])
 
-fn runs() -> List<(Text, Status)> { load("case").runs.map(run => (run.name, run.status)) }
-
 fn problem() -> Text {
   _ = load("case") catch e { return e.message }
   "none"
 }
 
 test "runs are loaded in the order of their names, without hidden files" {
-  expect runs() == [("run-9", :passed), ("run-10", :failed)]
+  expect runs_on_disk() == [("run-9", :passed), ("run-10", :failed)]
 }
 
 test "a name that only looks like a backup's is a run, in any subfolder" {
   status = each(Status.all)
   name = each("a.txt.bak", "a.swp", "~a", "a~.txt", "#a", "a#", "#a#.txt", "a#b#")
   Fs.write_file("case/{subfolder(status)}/{name}", "pay::total\n")
-  expect runs().has((name, status))
+  expect runs_on_disk().has((name, status))
 }
 
 test "a problem names its file" {
@@ -94,9 +92,9 @@ test "a separator that can't be read isn't taken to be absent" {
 test "an exported order waits under a name of its own, until it gets a result" {
   io.save("case/passed/order-4.txt", "pay::total\n")
   expect export("case", "a\npay::total\n") == "order-5.txt"
-  expect runs().has(("order-5.txt", :waiting))
+  expect runs_on_disk().has(("order-5.txt", :waiting))
   expect set_status("case", "order-5.txt", :waiting, :failed) == "order-5.txt"
-  expect io.read_text("case/failed/order-5.txt") == "a\npay::total\n" and runs().size == 4
+  expect io.read_text("case/failed/order-5.txt") == "a\npay::total\n" and runs_on_disk().size == 4
 }
 
 test "an export is numbered after the earlier ones, and no other name counts as one" {
@@ -111,7 +109,7 @@ test "a run doesn't replace another that has its name" {
   io.save("case/failed/run-9", "a\npay::total\n")
   expect set_status("case", "run-9", :passed, :failed) == "2-run-9"
   expect io.read_text("case/failed/2-run-9") == "b\npay::total\na\n"
-  expect io.read_text("case/failed/run-9") == "a\npay::total\n" and runs().size == 3
+  expect io.read_text("case/failed/run-9") == "a\npay::total\n" and runs_on_disk().size == 3
 }
 
 test "exports at the same time are all kept" {
@@ -145,7 +143,7 @@ test "after a power cut, an order is whole or absent, and no run is lost" {
 
   if statuses.has(:waiting) {
     _ = set_status("case", "order-3.txt", :waiting, :failed)
-    expect runs().count(((_, status)) => status == :failed) == 1 + added.size
+    expect runs_on_disk().count(((_, status)) => status == :failed) == 1 + added.size
   }
 }
 
@@ -203,7 +201,7 @@ test "a link that's hidden or a backup is ignored" {
   status = each(Status.all)
   io.make_folders(subfolder_path("case", status))
   file_details.make_symlink("gone", path_of("case", status, each(".#a", "a~", "#a#")))
-  expect runs() == [("run-9", :passed), ("run-10", :failed)]
+  expect runs_on_disk() == [("run-9", :passed), ("run-10", :failed)]
 }
 
 test "links are followed for the case's own folder, target.txt and separator.txt" {
@@ -213,7 +211,7 @@ test "links are followed for the case's own folder, target.txt and separator.txt
   file_details.make_symlink("colons", "case/separator.txt")
   io.rename("case", "real")
   file_details.make_symlink("real", "case")
-  expect load("case").separator == "::" and runs().size == 2
+  expect load("case").separator == "::" and runs_on_disk().size == 2
   book = load("case")
   check_unchanged("case", book, book.runs[0])
 }

@@ -1,6 +1,7 @@
 // Small cases for tests.
 import random
 import system { FakeDisk }
+import ./case_folder
 import ./casebook { Casebook, RunFile, Status }
 import ./explanations { Evidence }
 import ./model
@@ -26,6 +27,11 @@ pub fn disk_with(runs: [(Str, Str)]) -> FakeDisk {
   disk.files["case/target.txt"] = copy "{target}\n".bytes
   for (path, tests) in runs { disk.files["case/{path}"] = copy run_text(tests).bytes }
   disk
+}
+
+// Each run that's in the folder `case`, as its name and status.
+pub fn runs_on_disk() -> List<(Text, Status)> {
+  case_folder.load("case").runs.map(run => (run.name, run.status))
 }
 
 // The names of this many tests, in up to four suites, one of which is the target's.

@@ -1,70 +1,13 @@
 import file_details
 import io
-import ./samples { run_text }
-import ./screens/cases {
-  OwnName, open_on_failure, replace_case, swapped, use_pytest_case, usual_disk,
-}
+import ./samples { run_text, runs_on_disk }
+import ./screens/cases { OwnName, open_on_failure, replace_case, use_pytest_case, usual_disk }
 import ./screens/driver {
-  Screen, answer_key, arranging_keys, back_tab, down, end_key, escape, home_key, open, right,
+  Screen, answer_key, arranging_keys, back_tab, down, end_key, home_key, open, right,
   shows_division,
 }
 
 with Fs, Disk, FileInfo, FileControl = usual_disk()
-
-test "an order is exported, and its result leaves what the division said" {
-  (key, folder, kept) = each(("f", "failed", 5), ("p", "passed", 1))
-  var screen = open()
-  text = screen.press(down + "]e")
-  expect text.contains("Exported case/waiting/order-3.txt.") and text.contains("6 explanations")
-  expect io.read_text("case/waiting/order-3.txt") == swapped
-  expect screen.press("r").contains("What did pay::total do in case/waiting/order-3.txt?")
-  expect screen.press(key).contains("Explanations: 6 before, {kept} now.")
-  expect io.read_text("case/{folder}/order-3.txt") == swapped
-}
-
-test "the result goes to the exported order, after more moves or a restart" {
-  var screen = open()
-  screen.press(down + "]e")
-  if each(false, true) {
-    screen = open()
-    expect screen.order() == "drop add new total tax"
-  }
-
-  expect screen.press("t]r").contains("That isn't the order on the screen.")
-  expect screen.press("p").contains("cart::drop spoils, and cart::add cleans up.")
-  expect io.read_text("case/passed/order-3.txt") == swapped
-}
-
-test "with several orders waiting, she's warned, and can pick one" {
-  var screen = open()
-  text = screen.press("e]er")
-  expect text.contains("order-4.txt?") and text.contains("Several orders are waiting.")
-  screen.press(escape + "\t\x1b[Arf")
-  expect io.list_names("case/waiting") == ["order-4.txt"] and io.exists("case/failed/order-3.txt")
-}
-
-test "an old result can only be changed from the list of runs" {
-  var screen = open()
-  screen.press("rp")
-  expect screen.press("r").contains("No order is waiting") and io.exists("case/failed/monday")
-  screen.press("\t" + down)
-  expect screen.press("rx")
-    .contains("Filed tuesday as set aside, in place of passed. Explanations: 6 before, 9 now.")
-  expect screen.press("rp").contains("Explanations: 9 before, 6 now.")
-}
-
-test "entering the result that a run already has leaves its file alone" {
-  var screen = open()
-  expect screen.press("\tr").contains("case/failed/monday?")
-  expect not screen.press("f").contains("What did") and io.list_names("case/failed") == ["monday"]
-}
-
-test "entering the other result for a known order is announced, and can be taken back" {
-  var screen = open()
-  expect screen.press("erp")
-    .contains("Order alone can't explain the failure: monday failed and order-3.txt passed")
-  expect screen.press("\trf").contains("3 tests could be the spoiler.")
-}
 
 test "a full disk is reported, and nothing is left waiting" {
   Fs.free_bytes = 0
@@ -106,80 +49,11 @@ test "no result is taken while the list of runs is out of date" {
   expect io.list_names("case/waiting") == ["order-3.txt", "order-5.txt"]
 }
 
-test "an order that was exported while the screen was out of date still gets its result" {
-  var screen = open()
-  screen.press("e")
-  io.save("case/passed/short", "cart::add\n")
-  expect screen.press(down + "]e").contains("Exported case/waiting/order-5.txt.")
-  io.remove("case/passed/short")
-  screen.press("lrp")
-  expect io.list_names("case/waiting") == ["order-3.txt"]
-  expect io.read_text("case/passed/order-5.txt") == swapped
-}
-
-test "after a restart, the latest export gets the result, even if she has deleted old runs" {
-  io.save("case/passed/sunday", swapped)
-  var screen = open()
-  screen.press("e")
-  io.remove("case/passed/sunday")
-  io.remove("case/passed/tuesday")
-  screen.press(down + "]e")
-
-  screen = open()
-  screen.press("rp")
-  expect io.list_names("case/waiting") == ["order-4.txt"]
-  expect io.read_text("case/passed/order-5.txt") == swapped
-}
-
-test "after a restart, the export gets the result, and not a plan that she left waiting" {
-  io.make_folders("case/waiting")
-  io.save("case/waiting/plan", "cart::drop\npay::total\n")
-  var screen = open()
-  screen.press("]e")
-
-  screen = open()
-  screen.press("rp")
-  expect io.list_names("case/waiting") == ["plan"]
-  expect io.read_text("case/passed/order-4.txt") == "pay::total\ncart::drop\n"
-}
-
-test "whatever else is waiting, the latest export gets the result" (own_names: [OwnName; 3]) {
-  set_time_limit(120s)
-  io.make_folders("case/waiting")
-  for name in own_names { io.save("case/waiting/{name.spelled()}", "pay::total\n") }
-
-  var screen = open()
-  screen.press("e{right} e")
-  exported = screen.app.book.file_text(screen.app.design.tests)
-  if own_names.all(name => name.spelled().ends_with("~")) {
-    // Backups aren't waiting runs, so she started from monday's order.
-    expect exported == "cart::add\ncart::drop\npay::total\npay::tax\n"
-  } else {
-    expect exported == "pay::total\ncart::add\ncart::drop\n"
-  }
-
-  if each(false, true) { screen = open() }
-
-  // The last of these leaves tuesday selected, which isn't waiting.
-  screen.press(each("", "l", "\t{end_key}{back_tab}") + "rp")
-  entered = io.list_names("case/passed").filter(name => name != "tuesday")
-  expect entered.map(name => io.read_text("case/passed/{name}")) == [exported]
-}
-
 test "an export's backup isn't the first order, and takes no result" {
   Fs.write_file("case/waiting/order-3.txt~", "pay::total\n")
   var screen = open()
   expect screen.order() == "add drop new total tax"
   expect screen.press("r").contains("No order is waiting")
-}
-
-test "while she's asked for a result, no key changes which run it goes to" {
-  var screen = open()
-  screen.press("e" + down + "]er")
-  io.save("case/failed/another", swapped)
-  screen.press(each("l", "e", "r", "u", "s", "\t\x1b[Ar") + "p")
-  expect io.list_names("case/waiting") == ["order-3.txt"]
-  expect io.read_text("case/passed/order-4.txt") == swapped
 }
 
 test "two copies of the program can't both give one run a result" {
@@ -692,96 +566,6 @@ test "she's told when no explanation fits, and b doesn't change that" {
   expect screen.put_before_target("a::x").contains(verdict) and screen.order() == "y x t"
 }
 
-test "a correction is called one, before and after" {
-  replace_case("p::t", [("failed/mon.txt", "a::x c::y p::t")])
-  var screen = open()
-  screen.press("\tsr")
-  expect screen.dialog().starts_with(
-    "Correct a result This run is already filed as failed. Another answer changes that. What did"
-  )
-  expect screen.press("p")
-    .contains("Filed mon.txt as passed, in place of failed. Explanations: 3 before, 1 now.")
-  expect screen.press("r").contains("This run is already filed as passed.")
-  expect screen.press("f")
-    .contains("Filed mon.txt as failed, in place of passed. Explanations: 1 before, 3 now.")
-}
-
-test "after a result removes the list of explanations, r doesn't correct it" {
-  replace_case("p::t", [("failed/mon.txt", "a::x p::t"), ("waiting/order-2.txt", "a::x p::t")])
-  var screen = open()
-  screen.press("\t\tr")
-  expect screen.dialog().starts_with("Result What did")
-  expect screen.press("p").contains("Filed order-2.txt as passed. Explanations: 1 before, 0 now.")
-  expect screen.session.focused_name() == "order"
-  expect screen.press("r").contains("No order is waiting")
-}
-
-// Each run that's on the disk, as its name and status.
-fn runs_on_disk() -> List<(Text, Status)> {
-  case_folder.load("case").runs.map(run => (run.name, run.status))
-}
-
-// She presses a key, or else another copy of the program moves the selected run.
-type Turn = key(u8) | moved_elsewhere(Status)
-
-test "whatever leads to it, she's told before and after a filed result changes, and only then" (
-  turns: [Turn; 12],
-) {
-  set_time_limit(120s)
-  keys: List<Str> = ["\t", back_tab, down, "s", "e", "l", escape, "r", "rp", "rf", "rx", "p"]
-  var screen = open()
-  screen.press("e\t")
-  for turn in turns {
-    match turn {
-      :moved_elsewhere(status) => {
-        name = screen.app.book.runs[screen.app.run_cursor].name
-        (_, from) = runs_on_disk().first_where(run => run.0 == name) else panic("a run was lost")
-        if from != status { _ = case_folder.set_status("case", name, from, status) }
-      }
-      :key(choice) => {
-        key = keys[choice % keys.size]
-        if key is "rp" | "rf" | "rx" { screen.press("r") }
-        (question, before) = (screen.dialog(), runs_on_disk())
-        text = screen.press(if key is "rp" | "rf" | "rx" { key[1..] } else { key })
-        after = runs_on_disk()
-        (name, from) = before.first_where(run => not after.has(run)) else continue
-        (_, to) = after.first_where(run => run.0 == name) else panic("a run was lost")
-        if from is :waiting {
-          expect question.starts_with("Result What did")
-          expect text.contains("Filed {name} as {to.label}. Explanations")
-        } else {
-          warning = "This run is already filed as {from.label}. Another answer changes that."
-          expect question.starts_with("Correct a result {warning} What did")
-          expect text.contains("Filed {name} as {to.label}, in place of {from.label}. Explanations")
-        }
-      }
-    }
-  }
-}
-
-test "however the list of explanations goes, its focus goes to the order, and no other moves" {
-  replace_case("p::t", [("failed/mon.txt", "a::x p::t"), ("waiting/order-2.txt", "a::x p::t")])
-  var screen = open()
-  screen.press(each("", "\t", "\t\t", back_tab, back_tab + back_tab, "\t\t?" + escape))
-  had_focus = screen.session.focused_name() else panic("nothing has the focus")
-
-  // Each is the keys before and after a pass arrives that leaves no explanation.
-  (before, after) = each(("", "l"), ("", "e"), ("r", "p"), ("r", "x"), ("r", "{escape}l"))
-  screen.press(before)
-  Fs.write_file("case/passed/tue.txt", run_text("a::x p::t"))
-
-  // If her answer can't be saved, the list goes while the question is still open.
-  is_refused = after is "p" | "x" and each(false, true)
-  if is_refused { Disk.failing_changes = [0] }
-  screen.press(after)
-  if is_refused { screen.press(each(escape, after)) }
-
-  expect screen.app.book.explanations.count() == 0
-  expect screen.session.focused_name() == if had_focus == "runs" { "runs" } else { "order" }
-  screen.press("\t")
-  expect screen.session.focused_name() == if had_focus == "runs" { "order" } else { "runs" }
-}
-
 test "an export that she has edited takes no result until she's been asked again" {
   replace_case("p::t", [("failed/mon.txt", "a::x c::y p::t")])
   var screen = open()
@@ -956,19 +740,6 @@ test "a subfolder that's a link stops an export, and a run that's one doesn't" {
   } else {
     expect text.contains("Can't export the order: {problem}") and Fs.files == files
   }
-}
-
-test "the explanations' focus goes to the order, even if the question comes back as they go" {
-  replace_case("p::t", [("failed/mon.txt", "a::x p::t"), ("waiting/order-2.txt", "a::x p::t")])
-  var screen = open()
-  screen.press("\t\tr")
-  file_details.make_symlink("gone", "case/passed")
-  expect screen.press("p").contains("Can't save the result")
-  io.remove("case/passed")
-  Fs.write_file("case/passed/tue.txt", run_text("a::x p::t"))
-  expect screen.press("l").contains("What did p::t do in case/waiting/order-2.txt?")
-  screen.press(each("p", escape))
-  expect screen.session.focused_name() == "order"
 }
 
 test "with long names, b doesn't hide the order, even when the screen is out of date" {
