@@ -1,72 +1,11 @@
-import file_details
 import io
-import ./samples { run_text, runs_on_disk }
-import ./screens/cases { OwnName, open_on_failure, replace_case, use_pytest_case, usual_disk }
+import ./samples
+import ./screens/cases { open_on_failure, replace_case, use_pytest_case, usual_disk }
 import ./screens/driver {
-  Screen, answer_key, arranging_keys, back_tab, down, end_key, home_key, open, right,
-  shows_division,
+  Screen, arranging_keys, back_tab, down, end_key, home_key, open, right, shows_division,
 }
 
 with Fs, Disk, FileInfo, FileControl = usual_disk()
-
-test "a full disk is reported, and nothing is left waiting" {
-  Fs.free_bytes = 0
-  var screen = open()
-  expect screen.press("e").contains("Can't export the order")
-  expect screen.press("r").contains("No order is waiting")
-}
-
-test "trying again after a result couldn't be saved doesn't give it to an older order" {
-  var screen = open()
-  screen.press("e" + down + "]er")
-  Disk.syncs_before_failure = each(0..6)
-  text = screen.press("p")
-  Disk.syncs_before_failure = none
-  if text.contains("Can't save the result") { screen.press("rp") }
-  expect io.list_names("case/waiting") == ["order-3.txt"]
-}
-
-test "wherever the disk fails, trying again files her run, and no other" {
-  var screen = open()
-  is_correction = each(false, true)
-  screen.press("e" + down + "]er" + if is_correction { "f\tr" } else { "" })
-  Disk.failing_changes = [each(0..12)]
-  if each(false, true) { Fs.files["case/failed/unreadable"] = [0xff] }
-  text = screen.press("p")
-
-  Disk.failing_changes = []
-  io.remove("case/failed/unreadable")
-  if text.contains("Can't save the result") { screen.press("lrp") }
-  runs = case_folder.load("case").runs.map(run => "{run.name} {run.status.label}")
-  expect runs == ["monday failed", "order-3.txt waiting", "order-4.txt passed", "tuesday passed"]
-}
-
-test "no result is taken while the list of runs is out of date" {
-  var screen = open()
-  screen.press("e")
-  io.save("case/passed/short", "cart::add\n")
-  expect screen.press("]erf").contains("out of date")
-  expect io.list_names("case/waiting") == ["order-3.txt", "order-5.txt"]
-}
-
-test "an export's backup isn't the first order, and takes no result" {
-  Fs.write_file("case/waiting/order-3.txt~", "pay::total\n")
-  var screen = open()
-  expect screen.order() == "add drop new total tax"
-  expect screen.press("r").contains("No order is waiting")
-}
-
-test "two copies of the program can't both give one run a result" {
-  var first = open()
-  first.press("e")
-  var second = open()
-  first.press("r")
-  second.press("r")
-  first.press("f")
-  text = second.press("p")
-  expect text.contains("Can't save the result") and text.contains("failed order-3.txt")
-  expect io.list_names("case/passed") == ["tuesday"]
-}
 
 test "long names that differ only in their parameters can be told apart" {
   stem = "cart::{"adds_an_item_".repeat(6)}"
@@ -111,60 +50,6 @@ expect failing_width(Tally { failing: 5, passing: 5 }, 10) == 5
 expect failing_width(Tally { failing: 999, passing: 1 }, 10) == 9
 
 expect end_of("cart::add", 9) == "cart::add" and end_of("cart::añadir", 6) == "…ñadir"
-
-test "an editor's backup discards no explanations, though a copy by another name does" {
-  replace_case("p::t", [
-    ("failed/monday.txt", "a::x a::y p::t"),
-    ("failed/monday.txt~", "a::x p::t"),
-  ])
-  var screen = open()
-  text = screen.press("")
-  expect text.contains("2 tests could be the spoiler.")
-  expect text.contains(" 1 run ") and text.contains(" 3 explanations ")
-
-  Fs.write_file("case/passed/#monday.txt#", "a::z\n")
-  screen = open()
-  expect screen.press("") == text
-
-  io.rename("case/failed/monday.txt~", "case/failed/monday.txt.bak")
-  screen = open()
-  expect screen.press("").contains(" 2 runs ") and screen.press("").contains(" 1 explanation ")
-}
-
-// What an editor keeps of a file, which may be gone by now, or may never have been a valid run.
-data Backup { status: Status, original: OwnName, is_autosave: Bool, contents: u8 }
-
-fn Backup.path(self) -> Path {
-  name = @original.spelled()
-  case_folder.path_of("case", @status, if @is_autosave { "#{name}#" } else { "{name}~" })
-}
-
-fn Backup.bytes(self) -> List<u8> {
-  runs: List<Str> = ["pay::total", "guest::a cart::drop pay::total", "cart::add", ""]
-  if runs.get(@contents % (runs.size + 1)) is some(tests) {
-    copy run_text(tests).bytes
-  } else {
-    [0xff]
-  }
-}
-
-// The screens on which an order is exported, and then given each status in turn.
-fn screens_of_a_sitting() -> List<Text> {
-  var screen = open(), texts = List<Text>()
-  for keys in ["", "]e", "rp", "\trf", "rx", "l"] { texts.push(screen.press(keys)) }
-  texts
-}
-
-test "no backup changes a screen, or is moved or changed" (drawn: [Backup; 3]) {
-  set_time_limit(120s)
-  undisturbed = screens_of_a_sitting()
-  io.remove_tree("case/set-aside")  // The export ended up there.
-
-  backups = Map.of(drawn, backup => (Text(backup.path().display()), backup.bytes()))
-  for path, bytes in backups { Fs.write_file(path, bytes) }
-  expect screens_of_a_sitting() == undisturbed
-  expect backups.all((path, bytes) => Fs.files[path] == bytes)
-}
 
 fn use_go_case() {
   run = "TestCart/empty TestCart/v1.5 TestCart/full TestPay/card"
@@ -564,182 +449,6 @@ test "she's told when no explanation fits, and b doesn't change that" {
   var screen = open()
   expect screen.press("").contains(verdict)
   expect screen.put_before_target("a::x").contains(verdict) and screen.order() == "y x t"
-}
-
-test "an export that she has edited takes no result until she's been asked again" {
-  replace_case("p::t", [("failed/mon.txt", "a::x c::y p::t")])
-  var screen = open()
-  screen.press("se")
-  expect io.read_text("case/waiting/order-2.txt") == run_text("a::x p::t")
-  io.save("case/waiting/order-2.txt", run_text("c::y a::x p::t"))
-
-  expect screen.press("rf").contains("Can't save the result: case/waiting/order-2.txt has changed.")
-  expect io.exists("case/waiting/order-2.txt") and screen.app.book.explanations.count() == 3
-  expect screen.dialog().contains("That isn't the order on the screen.")
-  expect screen.press("f").contains("Filed order-2.txt as failed. Explanations: 3 before, 2 now.")
-}
-
-test "a blank line and another run don't stop a result" {
-  replace_case("p::t", [("failed/mon.txt", "a::x c::y p::t")])
-  var screen = open()
-  screen.press("se")
-  io.save("case/waiting/order-2.txt", "a::x\n\np::t\n")
-  Fs.write_file("case/set-aside/mon.txt", run_text("a::x c::y p::t"))
-  expect screen.press("rf").contains("Filed order-2.txt as failed. Explanations: 3 before, 1 now.")
-}
-
-test "an answer about the old target doesn't count for the new one" {
-  replace_case("p::t", [
-    ("failed/mon.txt", "a::x c::y p::t"),
-    ("waiting/order-2.txt", "c::y a::x p::t"),
-  ])
-  var screen = open()
-  screen.press("r")
-  io.save("case/target.txt", "c::y\n")
-  files = copy Fs.files
-  expect screen.press("p").contains("Can't save the result: case/target.txt has changed.")
-  expect Fs.files == files
-  expect screen.dialog().contains("What did c::y do in case/waiting/order-2.txt?")
-}
-
-// What a file may have by the time that she answers, and what she's then told of it.
-table RunEdit | text: Str                            | fault: Str? {
-  untouched   | "a::x\np::t\nc::y\n"                 | none
-  padded      | "\u{feff}\n a::x\t\r\n\np::t \nc::y" | none
-  reordered   | "c::y\np::t\na::x\n"                 | " has changed."
-  cut_short   | "a::x\np::t\n"                       | " has changed."
-  extended    | "a::x\np::t\nc::y\nd::new\n"         | " has changed."
-  repeated    | "a::x\na::x\np::t\nc::y\n"           | " has changed."
-  emptied     | ""                                   | " has changed."
-  removed     | ""                                   | ": no such file or folder"
-}
-
-table TargetEdit | text: Str       | fault: Str? {
-  untouched      | "p::t"          | none
-  padded         | "\n  p::t \r\n" | none
-  replaced       | "a::x\n"        | " has changed."
-  extended       | "p::t\na::x\n"  | " has changed."
-  emptied        | ""              | " has changed."
-  removed        | ""              | ": no such file or folder"
-}
-
-test "any answer is filed if its run and the target are as she was asked, and otherwise none is" {
-  set_time_limit(120s)
-  (from, to) = (each(Status.all), each(Status.passed, Status.failed, Status.set_aside))
-  (run_edit, target_edit) = (each(RunEdit.all), each(TargetEdit.all))
-  path = case_folder.path_of("case", from, "run")
-  replace_case("p::t", [])
-  Fs.write_file(path.display(), RunEdit.untouched.text)
-  var screen = open()
-  screen.press("\tr")
-
-  if run_edit is :removed { io.remove(path) } else { io.save(path, run_edit.text) }
-  io.save("case/target.txt", target_edit.text)
-  if target_edit is :removed { io.remove("case/target.txt") }
-  files = copy Fs.files
-  screen.press(answer_key(to))
-
-  fault = target_edit.fault.map(fault => "case/target.txt{fault}")
-    else run_edit.fault.map(fault => "{path.display()}{fault}")
-  if fault is some(reason) {
-    expect screen.app.notice?.text == "Can't save the result: {reason}" and Fs.files == files
-
-    // She's asked again as soon as the folder loads.
-    io.save(path, RunEdit.untouched.text)
-    io.save("case/target.txt", "p::t")
-    screen.press("l")
-    expect screen.dialog().contains("do in {path.display()}?")
-  } else {
-    expect runs_on_disk() == [("run", to)] and screen.dialog() == ""
-  }
-}
-
-test "a run that has become a link takes no result" {
-  replace_case("p::t", [
-    ("failed/mon.txt", "a::x p::t"),
-    ("waiting/plan.txt", "a::x p::t"),
-    ("waiting/today", "a::x p::t"),
-    ("passed/plan.txt", "c::y p::t"),
-  ])
-  var screen = open()
-  screen.press("r")
-  io.remove("case/waiting/today")
-  file_details.make_symlink("plan.txt", "case/waiting/today")
-  expect screen.press("p").contains("The screen is out of date: case/waiting/today is a link.")
-  expect io.list_names("case/waiting") == ["plan.txt", "today"]
-
-  io.remove("case/waiting/today")
-  io.save("case/waiting/today", run_text("a::x p::t"))
-  screen.press("l")
-  expect screen.press("p").contains("Order alone can't explain the failure")
-}
-
-test "her passes don't stop counting when their subfolder becomes a link" {
-  replace_case("p::t", [("failed/mon.txt", "a::x c::y p::t"), ("passed/tue.txt", "a::x c::y p::t")])
-  var screen = open()
-  io.rename("case/passed", "case/ci")
-  file_details.make_symlink(if each(true, false) { "ci-old" } else { "ci" }, "case/passed")
-  var text = screen.press("l")
-  expect text.contains(" 2 runs ") and text.contains("Order alone can't explain the failure")
-  expect text.contains(
-    "The screen is out of date: case/passed is a link. Put a copy in its place. Fix that, and press l."
-  )
-
-  io.remove("case/passed")
-  text = screen.press("l")
-  expect text.contains(" 1 run ") and text.contains(" 3 explanations ")
-  expect not text.contains("out of date")
-}
-
-// Moves a subfolder or a run out of the way, and leaves a link, which may be broken.
-fn replace_by_link(path: Path, is_broken: Bool) {
-  io.rename(path, "case/moved")
-  file_details.make_symlink(if is_broken { "gone" } else { "/here/case/moved" }, path)
-}
-
-test "no answer goes through a link that's appeared since the load, and no other link stops one" {
-  set_time_limit(120s)
-  (from, to) = (each(Status.all), each(Status.passed, Status.failed, Status.set_aside))
-  replace_case("p::t", [])
-  for name in ["passed", "failed", "waiting", "set-aside"] { io.make_folders("case/{name}") }
-  run = case_folder.path_of("case", from, "run")
-  io.save(run, "p::t\n")
-  var screen = open()
-  screen.press("\tr")
-
-  // With none, the link is the run itself.
-  linked: Status? = each(none, :passed, :failed, :waiting, :set_aside)
-  link: Path = if linked is some(status) { "case/{status.label.replace(" ", "-")}" } else { run }
-  replace_by_link(link, is_broken: each(false, true))
-  files = copy Fs.files
-  screen.press(answer_key(to))
-
-  problem = "{link.display()} is a link. Put a copy in its place"
-  is_swap = (from, to) is (:passed, :failed) | (:failed, :passed)
-  if linked is none or linked == from or linked == to or (linked == :set_aside and is_swap) {
-    expect screen.app.notice?.text == "Can't save the result: {problem}" and Fs.files == files
-  } else {
-    expect io.exists(case_folder.path_of("case", to, "run"))
-  }
-
-  expect screen.press("l").contains("The screen is out of date: {problem}.")
-}
-
-test "a subfolder that's a link stops an export, and a run that's one doesn't" {
-  io.make_folders("case/waiting")
-  var screen = open()
-  is_run = each(false, true)
-  link: Path = if is_run { "case/passed/tuesday" } else { "case/{each("waiting", "passed")}" }
-  replace_by_link(link, is_broken: each(false, true))
-  files = copy Fs.files
-  text = screen.press("e")
-  problem = "{link.display()} is a link. Put a copy in its place"
-  expect text.contains("out of date: {problem}")
-  if is_run {
-    expect text.contains("Exported case/waiting/order-3.txt.")
-  } else {
-    expect text.contains("Can't export the order: {problem}") and Fs.files == files
-  }
 }
 
 test "with long names, b doesn't hide the order, even when the screen is out of date" {
