@@ -1,9 +1,6 @@
 import io
-import ./samples
-import ./screens/cases { open_on_failure, replace_case, use_pytest_case, usual_disk }
-import ./screens/driver {
-  Screen, arranging_keys, back_tab, down, end_key, home_key, open, right, shows_division,
-}
+import ./screens/cases { open_on_failure, replace_case, usual_disk }
+import ./screens/driver { Screen, back_tab, down, end_key, home_key, open, right, shows_division }
 
 with Fs, Disk, FileInfo, FileControl = usual_disk()
 
@@ -50,292 +47,6 @@ expect failing_width(Tally { failing: 5, passing: 5 }, 10) == 5
 expect failing_width(Tally { failing: 999, passing: 1 }, 10) == 9
 
 expect end_of("cart::add", 9) == "cart::add" and end_of("cart::añadir", 6) == "…ñadir"
-
-fn use_go_case() {
-  run = "TestCart/empty TestCart/v1.5 TestCart/full TestPay/card"
-  replace_case("TestPay/card", [("failed/monday.txt", run)])
-}
-
-test "her separator keeps a Go test's subtests together" {
-  use_go_case()
-  io.save("case/separator.txt", "/")
-  var screen = open()
-  text = screen.press("")
-  expect screen.app.book.suites == ["TestCart", "TestPay"]
-  expect ["• empty ", "• v1.5 ", "• full "].all(row => text.contains(row))
-  expect screen.app.notice is none and shows_division(text, 6, 0)
-  screen.press("e")
-  expect io.read_text("case/waiting/order-2.txt") == io.read_text("case/failed/monday.txt")
-}
-
-test "a reload that finds a separator gathers her list and her undo" {
-  use_go_case()
-  var screen = open()
-  expect screen.press("")
-    .contains("This is the order of monday.txt, with each suite's tests gathered.")
-  screen.press("{down}{down} {right}}")
-  expect screen.order() == "empty card 5"
-
-  io.save("case/separator.txt", "/")
-  expect shows_division(screen.press("l"), 3, 3)
-  expect screen.listing().join(", ")
-    == "TestCart <, TestCart/empty, TestCart/full ×, TestCart/v1.5, TestPay, TestPay/card"
-  screen.press("u")
-  expect screen.export() == ["TestCart/empty", "TestCart/v1.5", "TestPay/card"]
-}
-
-test "a suite ends at the first separator, and at nothing else" {
-  replace_case("pay > card", [])
-  run = "a->b > links\ncart > uses std::vector\ncart > totals > adds\nsmoke\npay > card\n"
-  Fs.write_file("case/failed/monday.txt", run)
-  io.save("case/separator.txt", " > \r\n\r\n")
-  var screen = open()
-  text = screen.press("")
-  expect screen.app.book.suites == ["a->b", "cart", "", "pay"] and shows_division(text, 10, 0)
-  expect ["• uses std::vector ", "• totals > adds ", "(no suite)", "• smoke "].all(
-    row => text.contains(row)
-  )
-}
-
-test "the separator decides whether a cleaner is within reach" {
-  use_pytest_case()
-  var screen = open()
-  var text = screen.press("")
-  expect text.contains(" 2 explanations ") and text.contains("No order that keeps suites together")
-
-  io.save("case/separator.txt", "::\n")
-  if each(false, true) { screen = open() } else { screen.press("l") }
-  text = screen.press("")
-  expect text.contains(" 2 explanations ") and text.contains("They differ on what cleans up.")
-  expect shows_division(screen.press(down + "]"), 1, 1) and screen.order() == "s K::c t"
-}
-
-test "a reload reports a bad separator, and keeps the list as it was" {
-  use_pytest_case()
-  if each(false, true) { io.save("case/separator.txt", "::\n") }
-  var screen = open()
-  screen.press(down + "]")
-  arranged = screen.listing()
-
-  io.save("case/separator.txt", each("", "::\n/\n", ":: \n"))
-  expect screen.press("l").contains("The screen is out of date: case/separator.txt")
-  expect screen.listing() == arranged
-}
-
-table Grouping | separator: Str? {
-  guessed      | none
-  by_slash     | "/"
-  by_colons    | "::"
-}
-
-// Each test's suite in each of those groupings, worked out by hand.
-const suites_by_grouping: Map<Text, List<Text>> = Map.of_pairs([
-  ("a/f::one", ["a/f", "a", "a/f"]),
-  ("a/f::K::two", ["a/f::K", "a", "a/f"]),
-  ("b[1/2::3]", ["", "b[1", "b[1/2"]),
-  ("a/v1.5", ["a/v1", "a", ""]),
-  ("/pay::fee", ["/pay", "", "/pay"]),
-  ("::a/b::c", ["::a/b", "::a", ""]),
-  ("pay::K::tax", ["pay::K", "", "pay"]),
-  ("pay::total", ["pay", "", "pay"]),
-])
-
-// A line is a test's name, which may be followed by the marks that `listing` adds.
-fn Grouping.suite_of(self, line: Str) -> Text { suites_by_grouping[line.cut(' ').0][Int(self)] }
-
-fn Grouping.gathered(self, lines: [Text]) -> List<Text> {
-  suites = Set.of(lines.map(line => @suite_of(line))).keys()
-  suites.flat_map(suite => lines.filter(line => @suite_of(line) == suite))
-}
-
-fn Grouping.save(self) {
-  io.remove("case/separator.txt")
-  if @separator is some(separator) { io.save("case/separator.txt", "{separator}\n") }
-}
-
-fn Screen.test_listing(self) -> List<Text> {
-  @listing().filter(row => suites_by_grouping.has(row.cut(' ').0))
-}
-
-fn Screen.explanations(self) -> List<Explanation> {
-  List.filled_by(@app.book.explanations.count(), number => @app.explanation_at(number))
-}
-
-// She rearranges the list, changes separator.txt, and then reloads or exports.
-data Regrouping { choices: [u8; 6], grouping: Grouping, is_exporting: Bool }
-
-test "her list, her undo and her exports follow the separator, and no explanation does" (
-  steps: [Regrouping; 3],
-) {
-  set_time_limit(120s)
-  all_tests = suites_by_grouping.keys().join(" ")
-  replace_case("pay::total", [("failed/a", all_tests), ("passed/b", "a/v1.5 /pay::fee pay::total")])
-  var screen = open(), loaded = Grouping.guessed
-  kept = screen.explanations()
-  for step in steps {
-    screen.press("{arranging_keys(step.choices)}u")
-    undone = screen.test_listing()
-    screen.press("u")
-    arranged = screen.test_listing()
-
-    step.grouping.save()
-    if step.is_exporting {
-      lines = screen.export()
-      expect lines == loaded.gathered(lines)
-    } else {
-      screen.press("l")
-    }
-
-    loaded = step.grouping
-    expect screen.test_listing() == loaded.gathered(arranged) and screen.explanations() == kept
-    screen.press("u")
-    expect screen.test_listing() == loaded.gathered(undone)
-
-    book = screen.app.book
-    expect book.suite_of.map(suite => book.suites[suite])
-      == book.tests.map(test => loaded.suite_of(test))
-  }
-}
-
-const spoiler_check = "Suggested a check: the spoiler alone should make the target fail."
-const cleaner_check = "Suggested a check: the cleaner should make the target pass."
-const target_check = "Suggested a check: the target alone should pass."
-
-// Presses s, and returns the order and the notice, which has to be on the screen.
-fn Screen.suggest(edit self) -> ignorable (Text, Text) {
-  text = @press("s")
-  notice = @app.notice?.text else ""
-  expect text.contains(notice)
-  (samples.spelled(@app.design.tests, @app.book.value), notice)
-}
-
-test "a suggestion is one change, whatever her order was, and touches no file" {
-  replace_case("p::t", [("failed/monday.txt", "a::x a::y p::t")])
-  files = copy Fs.files
-  var screen = open()
-  suggested = screen.suggest()
-  expect suggested.0 is "a::x p::t" | "a::y p::t" | "a::y a::x p::t"
-  failing = if suggested.0 == "a::x p::t" { 1 } else { 2 }
-  expect shows_division(screen.press(""), failing, 3 - failing)
-
-  expect shows_division(screen.press("su"), 3, 0) and screen.order() == "x y t"
-  expect Fs.files == files
-  screen.press(" ")
-  expect screen.order() == "t" and screen.suggest() == suggested
-}
-
-test "a suggestion tries just one of two cleaners, and checks that have been run are skipped" {
-  replace_case("p::t", [
-    ("failed/monday.txt", "a::s p::t"),
-    ("passed/tuesday.txt", "a::s a::c b::d p::t"),
-  ])
-  var screen = open()
-  (tests, notice) = screen.suggest()
-  expect tests is "a::s a::c p::t" | "a::s b::d p::t" and shows_division(screen.press(""), 1, 1)
-  expect notice == "Suggested an order of 3 tests that divides the explanations."
-  expect screen.press("erp").contains("One explanation is left")
-  expect screen.suggest() == ("p::t", target_check)
-}
-
-fn use_solved_case() {
-  replace_case("p::t", [
-    ("failed/monday.txt", "b::c a::s p::t"),
-    ("passed/tuesday.txt", "a::z a::s b::c p::t"),
-  ])
-}
-
-test "three checks confirm the last explanation" {
-  use_solved_case()
-  var screen = open()
-  expect screen.press("").contains("One explanation is left: a::s spoils, and b::c cleans up.")
-  expect screen.suggest() == ("a::s p::t", spoiler_check)
-  screen.press("erf")
-  expect screen.suggest() == ("a::s b::c p::t", cleaner_check)
-  screen.press("erp")
-  expect screen.suggest() == ("p::t", target_check)
-  screen.press("erp")
-  expect screen.suggest() == ("p::t", "Nothing is left to try.")
-  screen.press("u")
-  expect screen.order() == "s c t"
-}
-
-test "she's told if the suggestion is already waiting, but not if it's set aside" {
-  use_solved_case()
-  var screen = open()
-  screen.press("se")
-  expect screen.suggest()
-    == ("a::s p::t", "{spoiler_check} order-3.txt is already waiting with this order.")
-  screen.press("rx")
-  expect screen.suggest() == ("a::s p::t", spoiler_check)
-}
-
-test "checks that go wrong lead to a target that needs no spoiler, and then to a conflict" {
-  use_solved_case()
-  var screen = open()
-  expect screen.press("serp").contains("Explanations: 1 before, 0 now.")
-  expect screen.suggest() == ("p::t", target_check)
-  expect screen.press("erf")
-    .contains("p::t failed in order-4.txt with nothing before it, so it needs no spoiler to fail.")
-  expect screen.suggest() == ("p::t", "Nothing is left to try.")
-
-  io.save("case/passed/friday.txt", "p::t\na::z\n")
-  expect screen.press("l").contains("Order alone can't explain the failure")
-  expect screen.suggest() == ("p::t", "No suggestion: order alone can't explain the failure.")
-  screen.press("u")
-  expect screen.order() == "s t"
-}
-
-test "the separator decides whether the suggestion divides or checks" {
-  use_pytest_case()
-  var screen = open()
-  expect screen.suggest() == ("f.py::s f.py::t", spoiler_check)
-  io.save("case/separator.txt", "::\n")
-  expect screen.suggest() == ("f.py::s f.py::t", spoiler_check)
-  screen.press("l")
-  expect screen.suggest().0 == "f.py::s f.py::K::c f.py::t"
-  expect shows_division(screen.press(""), 1, 1)
-}
-
-test "a cleaner that would split the target's suite isn't checked" {
-  (path, count) = each(("passed/tuesday.txt", 1), ("waiting/later.txt", 2))
-  replace_case("p::t", [("failed/monday.txt", "p::s p::t"), (path, "p::s b::c p::t")])
-  var screen = open()
-  expect screen.app.book.explanations.count() == count
-  expect screen.suggest() == ("p::t", target_check)
-}
-
-test "s is offered and works in every panel, and is on the help page" {
-  var screen = open()
-  var text = screen.press(each("", "\t", back_tab))
-  expect text.contains("s suggest") and text.contains("q quit")
-  expect screen.suggest().1.starts_with("Suggested an order of")
-  text = screen.press("?")
-  expect text.contains("s suggest an order") and text.contains("q quit") and text.contains("close")
-}
-
-test "s does nothing while a dialog is open, or the screen is out of date" {
-  var screen = open()
-  io.save("case/passed/short", "cart::add\n")
-  text = screen.press(each("?", "\tr", "l"))
-  expect screen.press("s") == text and screen.order() == "add drop new total tax"
-}
-
-test "a suggestion is listed as a copy is, keeps her selection, and can be undone" (
-  choices: List<u8>,
-) {
-  set_time_limit(120s)
-  var restarted = open(), screen = open()
-  screen.press(arranging_keys(choices))
-  (arranged, selected) = (screen.listing(), screen.app.selected())
-  expect screen.suggest() == restarted.suggest() and screen.app.selected() == selected
-
-  suggested = screen.listing()
-  screen.press("u")
-  if suggested != arranged { expect screen.listing() == arranged }
-
-  screen.press("se}\t\r")
-  expect screen.listing() == suggested
-}
 
 // Presses b on a test, which has to stay selected and get its notice. Returns the screen's text.
 fn Screen.put_before_target(edit self, name: Str) -> ignorable Text {

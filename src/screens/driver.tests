@@ -5,6 +5,7 @@ import extra/tui { Frame }
 import ../app { App }
 import ../casebook { Status }
 import ../names
+import ../samples
 import ../view
 
 pub const down = "\x1b[B"
@@ -49,6 +50,14 @@ pub fn Screen.press(edit self, keys: Str) -> ignorable Text {
 pub fn Screen.select(edit self, name: Str) {
   test = @app.book.tests.find_where(other => other == name) else panic("there's no such test")
   @press(home_key + down.repeat(@app.design.row_of(:test(test))))
+}
+
+// Presses s, and returns the order and the notice, which has to be on the screen.
+pub fn Screen.suggest(edit self) -> ignorable (Text, Text) {
+  text = @press("s")
+  notice = @app.notice?.text else ""
+  expect text.contains(notice)
+  (samples.spelled(@app.design.tests, @app.book.value), notice)
 }
 
 // Presses e, and returns the lines of the new file.
