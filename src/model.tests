@@ -34,10 +34,22 @@ pub fn survivors(count: Size, runs: [Evidence]) -> List<Explanation> {
   })
 }
 
-pub fn is_together(tests: [Size], suite_of: [Size]) -> Bool {
-  var visited = tests.map(test => suite_of[test])
-  visited.dedup()
-  visited.size == Set.of(visited).size
+// `suites` has the suite of each test in an order.
+pub fn is_together<T: Key + Copy>(take suites: List<T>) -> Bool {
+  suites.dedup()
+  suites.size == Set.of(suites).size
+}
+
+// Every order of the tests in `start`, with any of the tests below `count` put anywhere among them.
+pub fn every_order(start: [Size], count: Size) -> List<List<Size>> {
+  var orders: List<List<Size>> = [start]
+  for test in 0..count {
+    for shorter in copy orders {
+      for at in 0..=shorter.size { orders.push(shorter[..at] + [test] + shorter[at..]) }
+    }
+  }
+
+  orders
 }
 
 // A case. The target is the last test in `suite_of`, and `kept` is what the runs leave.
@@ -51,19 +63,13 @@ pub fn Case.new(suite_of: [Size], runs: [Evidence]) -> Case {
 pub fn Case.allows(self, tests: [Size]) -> Bool {
   tests.last() == @suite_of.size - 1
     and Set.of(tests).size == tests.size
-    and is_together(tests, @suite_of)
+    and is_together(tests.map(test => @suite_of[test]))
 }
 
 // Every order that it allows. Tests after the target would change no prediction.
 pub fn Case.orders(self) -> List<List<Size>> {
-  var orders: List<List<Size>> = [[@suite_of.size - 1]]
-  for test in 0..@suite_of.size - 1 {
-    for shorter in copy orders {
-      for at in 0..shorter.size { orders.push(shorter[..at] + [test] + shorter[at..]) }
-    }
-  }
-
-  orders.filter(tests => @allows(tests))
+  target = @suite_of.size - 1
+  every_order([], target).map(earlier => earlier + [target]).filter(tests => @allows(tests))
 }
 
 // This and the rest take an order that ends with the target.

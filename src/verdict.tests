@@ -55,25 +55,7 @@ test "a cleaner from another suite can't get between two tests of one suite" {
   expect of(book_of([(:failed, "cart::add pay::total user::new")])) == :cleaner_unknown(0)
 }
 
-// Every order of the target, 3, with any of the tests 0 to 2.
-fn every_order() -> List<List<Size>> {
-  var orders: List<List<Size>> = [[3]]
-  for test in 0..3 {
-    for shorter in copy orders {
-      for at in 0..=shorter.size { orders.push(shorter[..at] + [test] + shorter[at..]) }
-    }
-  }
-
-  orders
-}
-
 fn earlier_in(tests: [Size]) -> [Size] { tests[..tests.find(3) else panic("no target")] }
-
-fn has_whole_suites(tests: [Size], suites: [Str]) -> Bool {
-  var visited = tests.map(test => Text(suites[test]))
-  visited.dedup()
-  visited.size == Set.of(visited).size
-}
 
 test "she's told to stop just when no order that she could export would teach her more" {
   // The names are in alphabetical order, so that the casebook numbers them as they are here.
@@ -87,7 +69,8 @@ test "she's told to stop just when no order that she could export would teach he
   )
   named: List<Text> = ["{suites[0]}::a", "{suites[1]}::b", "{suites[2]}::c", samples.target]
   truth = each(model.every_explanation(3))
-  var orders = every_order().filter(tests => has_whole_suites(tests, suites))
+  var orders = model.every_order([3], 3)
+  orders.retain(tests => model.is_together(tests.map(test => Text(suites[test]))))
   if each(false, true) { orders.reverse() }
 
   // A casebook knows only the tests that its runs name.

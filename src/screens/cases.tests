@@ -15,6 +15,9 @@ pub fn usual_disk() -> FakeDisk {
   ])
 }
 
+// The suite of a test in the usual case.
+pub fn suite_in(name: Str) -> Text { name.cut(':').0 }
+
 // The usual case's first order, once add and drop have changed places.
 pub const swapped = "cart::drop\ncart::add\nuser::new\npay::total\npay::tax\n"
 

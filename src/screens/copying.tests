@@ -1,8 +1,8 @@
 // Copying a run's order, at the start or with Enter.
 import io
-import ./cases { replace_case, usual_disk }
+import ../model
+import ./cases { replace_case, suite_in, usual_disk }
 import ./driver { down, open }
-import ./investigations { has_suites_together }
 
 with Fs, Disk, FileInfo, FileControl = usual_disk()
 
@@ -36,7 +36,7 @@ test "the notice names each way in which a copy differs from its run, and no oth
 
   first_turns = Set.of(file_text.lines().map(name => Text(name))).keys()
   expect text.contains("first turn") == (first_turns.size < file_text.lines().size)
-  expect text.contains("gathered") != has_suites_together(first_turns.join("\n"))
+  expect text.contains("gathered") != model.is_together(first_turns.map(name => suite_in(name)))
 }
 
 test "she's told at the start that the first order gathers its run's suites" {

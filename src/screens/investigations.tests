@@ -2,7 +2,8 @@
 import io
 import ../design { Row }
 import ../explanations { Explanation }
-import ./cases { usual_disk }
+import ../model
+import ./cases { suite_in, usual_disk }
 import ./driver { Screen, arranging_keys, open }
 
 with Fs, Disk, FileInfo, FileControl = usual_disk()
@@ -17,12 +18,6 @@ fn true_result(file_text: Str) -> Str {
   }
 
   if is_spoiled { "f" } else { "p" }
-}
-
-pub fn has_suites_together(file_text: Str) -> Bool {
-  var suites = file_text.lines().map(name => name.cut(':').0)
-  suites.dedup()
-  suites.size == Set.of(suites.map(suite => Text(suite))).size
 }
 
 // The names in these rows of the list, without those that are crossed out.
@@ -50,7 +45,7 @@ test "any investigation keeps the true explanation, and goes as the division sai
     screen.press("e")
     [name] = io.list_names("case/waiting") else panic("one order should be waiting")
     exported = io.read_text("case/waiting/{name}")
-    expect has_suites_together(exported)
+    expect model.is_together(exported.lines().map(line => suite_in(line)))
     expect exported.lines().join(" ") == screen.listed_names(_ => true)
     expect screen.listed_names(row => not row.is_after_target).ends_with("pay::total")
 
