@@ -75,3 +75,9 @@ test "it doesn't start if a run is a link, unless that's hidden or a backup" {
     expect main() == 0 and Stdout.out.contains(" 3 runs ")
   }
 }
+
+test "she can quit with an order still waiting" {
+  run_as_written()
+  Stdin.after(1s, "?qerq\x1bq")
+  expect main() == 0 and io.list_names("case/waiting") == ["order-2.txt"]
+}

@@ -2,7 +2,7 @@
 import io
 import ../case_folder
 import ../casebook { Status }
-import ../samples { runs_on_disk }
+import ../samples { run_text, runs_on_disk }
 import ./cases { replace_case, usual_disk }
 import ./driver { back_tab, down, escape, open }
 
@@ -81,4 +81,14 @@ test "whatever leads to it, she's told before and after a filed result changes, 
       }
     }
   }
+}
+
+test "a correction keeps its name, and leaves alone a set-aside run that has the same one" {
+  replace_case("p::t", [("failed/mon.txt", "a::x c::y p::t"), ("set-aside/mon.txt", "c::y p::t")])
+  var screen = open()
+  expect screen.press("\trp")
+    .contains("Filed mon.txt as passed, in place of failed. Explanations: 3 before, 1 now.")
+  expect runs_on_disk() == [("mon.txt", :passed), ("mon.txt", :set_aside)]
+  expect io.read_text("case/passed/mon.txt") == run_text("a::x c::y p::t")
+  expect io.read_text("case/set-aside/mon.txt") == run_text("c::y p::t")
 }

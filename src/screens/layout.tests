@@ -1,6 +1,6 @@
 // What the screen shows, at any size.
 import io
-import ./cases { usual_disk }
+import ./cases { open_on_failure, replace_case, usual_disk }
 import ./driver { down, escape, open }
 
 with Fs, Disk, FileInfo, FileControl = usual_disk()
@@ -46,4 +46,24 @@ test "the help fits on a small terminal, and Esc closes it" {
 test "a screen of any size can be drawn" (columns: u8, rows: u8) {
   var screen = open((Int(columns), Int(rows)))
   screen.press(down + "]")
+}
+
+test "q closes the help, does nothing in the question, and otherwise quits" {
+  var screen = open_on_failure("a::x c::y p::t")
+  expect screen.press("?").contains("╭ Help ─") and not screen.press("q").contains("╭ Help ─")
+  question = screen.press("er")
+  expect question.contains("What did p::t do") and screen.press("q") == question
+  expect not screen.session.has_quit()
+  screen.press(escape + "q")
+  expect screen.session.has_quit()
+}
+
+test "a tab in a name is a space in a sentence, and is still a tab in an export" {
+  run = "a::x\np::a\tb\n"
+  replace_case("p::a\tb", [])
+  Fs.write_file("case/failed/mon.txt", run)
+  var screen = open()
+  expect screen.render().text().starts_with("Why does p::a b fail?")
+  screen.press("e")
+  expect io.read_text("case/waiting/order-2.txt") == run
 }

@@ -147,3 +147,28 @@ test "any answer is filed if its run and the target are as she was asked, and ot
     expect runs_on_disk() == [("run", to)] and screen.dialog() == ""
   }
 }
+
+test "if the run has gone, she's asked about it where it now is, or not at all" {
+  replace_case("p::t", [("failed/mon.txt", "a::x c::y p::t"), ("waiting/mon.txt", "a::x p::t")])
+  var screen = open()
+  screen.press("r")
+  is_moved = each(true, false)
+  if is_moved {
+    io.rename("case/waiting/mon.txt", "case/failed/2-mon.txt")
+  } else {
+    io.remove("case/waiting/mon.txt")
+  }
+
+  files = copy Fs.files
+  screen.press("p")
+  expect Fs.files == files
+  expect screen.app.notice?.text
+    == "Can't save the result: case/waiting/mon.txt: no such file or folder"
+
+  question = screen.dialog()
+  if is_moved {
+    expect question.starts_with("Correct a result") and question.contains("case/failed/2-mon.txt?")
+  } else {
+    expect question == ""
+  }
+}

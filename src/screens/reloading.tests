@@ -1,7 +1,7 @@
 // Loading the folder again.
 import io
-import ./cases { usual_disk }
-import ./driver { arranging_keys, down, open }
+import ./cases { replace_case, usual_disk }
+import ./driver { arranging_keys, down, end_key, open }
 
 with Fs, Disk, FileInfo, FileControl = usual_disk()
 
@@ -59,4 +59,17 @@ test "if the folder can't be reloaded, the screen says so until it can" {
   expect screen.press("ln").contains("out of date: case/passed/short doesn't run pay::total.")
   io.remove("case/passed/short")
   expect not screen.press("l").contains("out of date")
+}
+
+test "if the selected test has gone, the top row is selected" {
+  replace_case("p::t", [("failed/mon.txt", "a::x p::t"), ("set-aside/old.txt", "c::y p::t")])
+  var screen = open()
+  expect screen.press(end_key + " ").contains(" 2 explanations ")
+  expect screen.listing().last() == "c::y <"
+
+  io.remove("case/set-aside/old.txt")
+  expect screen.press("l").contains(" 1 explanation ")
+  expect screen.listing() == ["a <", "a::x", "p", "p::t"]
+  screen.press("]")
+  expect screen.order() == "t x"
 }

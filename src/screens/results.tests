@@ -1,6 +1,7 @@
 // Exporting an order, and which run its result goes to.
 import io
-import ./cases { OwnName, swapped, usual_disk }
+import ../samples { run_text }
+import ./cases { OwnName, replace_case, swapped, usual_disk }
 import ./driver { back_tab, down, end_key, escape, open, right }
 
 with Fs, Disk, FileInfo, FileControl = usual_disk()
@@ -104,4 +105,33 @@ test "whatever else is waiting, the latest export gets the result" (own_names: [
   screen.press(each("", "l", "\t{end_key}{back_tab}") + "rp")
   entered = io.list_names("case/passed").filter(name => name != "tuesday")
   expect entered.map(name => io.read_text("case/passed/{name}")) == [exported]
+}
+
+test "a run whose name is taken is filed with a number in front, and stays selected" {
+  replace_case("p::t", [
+    ("failed/mon.txt", "a::x c::y p::t"),
+    ("failed/2-mon.txt", "a::x c::y p::t"),
+    ("waiting/mon.txt", "a::x p::t"),
+  ])
+  var screen = open()
+  expect screen.press("rf").contains("Filed 3-mon.txt as failed. Explanations: 3 before, 1 now.")
+  for name in ["mon.txt", "2-mon.txt"] {
+    expect io.read_text("case/failed/{name}") == run_text("a::x c::y p::t")
+  }
+
+  expect screen.press("\tr").contains("What did p::t do in case/failed/3-mon.txt?")
+}
+
+test "a result is filed even if the folder then won't load, and its notice has no counts" {
+  replace_case("p::t", [("failed/mon.txt", "a::x c::y p::t"), ("waiting/order-2.txt", "a::x p::t")])
+  var screen = open()
+  screen.press("r")
+  Fs.write_file("case/passed/short", run_text("a::x"))
+  text = screen.press("f")
+  expect io.list_names("case/failed") == ["mon.txt", "order-2.txt"]
+  expect screen.app.notice?.text == "Filed order-2.txt as failed."
+  expect text.contains("The screen is out of date") and text.contains(" 3 explanations ")
+
+  io.remove("case/passed/short")
+  expect screen.press("l").contains(" 1 explanation ")
 }
