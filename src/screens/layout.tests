@@ -1,7 +1,8 @@
 // What the screen shows, at any size.
 import io
+import extra/tui { Style }
 import ./cases { open_on_failure, replace_case, usual_disk }
-import ./driver { down, escape, open }
+import ./driver { Screen, down, escape, open }
 
 with Fs, Disk, FileInfo, FileControl = usual_disk()
 
@@ -66,4 +67,27 @@ test "a tab in a name is a space in a sentence, and is still a tab in an export"
   expect screen.render().text().starts_with("Why does p::a b fail?")
   screen.press("e")
   expect io.read_text("case/waiting/order-2.txt") == run
+}
+
+// The style in which these words are drawn. They have to be on one row.
+fn Screen.style_of(edit self, words: Str) -> Style? {
+  @render().runs().flat_map(row => row).first_where(run => run.text.contains(words))?.style
+}
+
+test "the verdict's style says whether it's news, and a message's whether it's an error" {
+  (tests, verdict, style) = each(
+    ("a::x c::y p::t", "could be the spoiler", Style {}),
+    ("a::x p::t", "One explanation is left", Style { color: :cyan }),
+    ("p::t a::x", "needs no spoiler", Style { color: :yellow, bold: true }),
+  )
+  var screen = open_on_failure(tests)
+  screen.press("r")
+  expect screen.style_of("Why does") == Style { bold: true } and screen.style_of(verdict) == style
+  expect screen.style_of("No order is waiting") == Style { color: :cyan }
+
+  Fs.denied = ["case/failed"]
+  screen.press("e")
+  for words in ["Can't export", "out of date"] {
+    expect screen.style_of(words) == Style { color: :red, bold: true }
+  }
 }
