@@ -3,12 +3,10 @@ import ./case_folder
 import ./casebook { Casebook, Run, Status }
 import ./design { Design, is_order_for }
 import ./explanations { Explanation }
+import ./notices { Notice }
 import ./order { Item, Move, Order }
 import ./suggestion
 import ./verdict { Verdict }
-
-// A message that stays until the next key.
-pub data Notice { text: Text, is_error: Bool = false }
 
 // What's left to do once the folder has loaded, which may not be at the first try.
 type FollowUp =
@@ -55,7 +53,7 @@ pub fn App.open(folder: Path) -> App {
   run_cursor = starting_run(book)
   run = book.runs[run_cursor]
   design = Frozen.of(Design.new(book, order_like(book, run.tests)))
-  notice = if design.tests == run.tests { none } else { some(copy_notice(run, design.tests)) }
+  notice = if design.tests == run.tests { none } else { some(notices.copied(run, design.tests)) }
   App { folder, verdict: verdict.of(book), book: Frozen.of(book), design, run_cursor, notice }
 }
 
@@ -138,9 +136,9 @@ pub fn App.put_before_target(edit self) {
     var arranged = copy @design.order
     arranged.put_before_target(test)
     @set_order(arranged)
-    @notice = Notice { text: "{@book.short_name(test)} now runs just before the target." }
+    @notice = notices.put_before_target(@book.value, test)
   } else {
-    @notice = Notice { text: "Select another test to run just before the target." }
+    @notice = notices.needs_another_test()
   }
 }
 
@@ -148,16 +146,7 @@ pub fn App.put_before_target(edit self) {
 pub fn App.copy_run(edit self) {
   run = copy @book.runs[@run_cursor]
   @set_order(order_like(@book.value, run.tests))
-  @notice = copy_notice(run, @design.tests)
-}
-
-// Says which run was copied, and how the copy differs from it.
-fn copy_notice(run: Run, copied: [Size]) -> Notice {
-  first_turns = Set.of(run.tests).keys()
-  var text = "This is the order of {run.name}"
-  if first_turns != run.tests { text.add(", with only each test's first turn") }
-  if copied != first_turns { text.add(", with each suite's tests gathered") }
-  Notice { text: "{text}." }
+  @notice = notices.copied(run, @design.tests)
 }
 
 pub fn App.suggest(edit self) {
@@ -212,12 +201,11 @@ pub fn App.export(edit self) {
   }
 
   name = case_folder.export(@folder, @book.file_text(@design.tests)) catch e {
-    return @report_failure("Can't export the order: {case_folder.describe(e)}")
+    return @report_failure(notices.not_exported(case_folder.describe(e)))
   }
 
   @show_run(name, :waiting)
-  path = case_folder.path_of(@folder, :waiting, name).display()
-  @notice = Notice { text: "Exported {path}. Run it, and press r to enter its result." }
+  @notice = notices.exported(case_folder.path_of(@folder, :waiting, name))
 }
 
 // Asks about the selected run if it's waiting, or else about the latest one that is. Only with
@@ -232,11 +220,7 @@ pub fn App.ask_for_result(edit self, may_correct: Bool) {
     case_folder.latest_waiting(@book.runs)
   }
 
-  if @asked_run is none {
-    @notice = Notice {
-      text: "No order is waiting. Press e to export one, or Tab to the runs to correct a result.",
-    }
-  }
+  if @asked_run is none { @notice = notices.nothing_waiting() }
 }
 
 pub fn App.cancel_question(edit self) { @asked_run = none }
@@ -287,21 +271,19 @@ pub fn App.answer(edit self, status: Status) {
     case_folder.set_status(@folder, run.name, run.status, status)
   } catch e {
     @follow_up = :ask_again(asked_at)
-    return @report_failure("Can't save the result: {case_folder.describe(e)}")
+    return @report_failure(notices.not_filed(case_folder.describe(e)))
   }
 
   count_before = @book.explanations.count()
   @show_run(name, status)
-  change = "Explanations: {count_before.with_commas()} before, {@book.explanations.count().with_commas()} now."
-  replaced = if run.status is :waiting { "" } else { ", in place of {run.status.label}" }
-  filed = "Filed {name} as {status.label}{replaced}."
-  @notice = Notice { text: if @load_problem is none { "{filed} {change}" } else { filed } }
+  count_after = if @load_problem is none { some(@book.explanations.count()) } else { none }
+  @notice = notices.filed(name, run.status, status, count_before, count_after)
 }
 
 // A change that failed may have been made anyway, or failed because the folder has changed.
-fn App.report_failure(edit self, text: Str) {
+fn App.report_failure(edit self, take notice: Notice) {
   @reload()
-  @notice = Notice { text, is_error: true }
+  @notice = notice
 }
 
 fn App.show_run(edit self, name: Str, status: Status) {
