@@ -5,6 +5,7 @@ import ./design { Design, is_order_for }
 import ./explanations { Explanation }
 import ./notices { Notice }
 import ./order { Item, Move, Order }
+import ./run_names
 import ./suggestion
 import ./verdict { Verdict }
 
@@ -59,7 +60,7 @@ pub fn App.open(folder: Path) -> App {
 
 // She most likely wants to carry on from her last export, or else to vary a failure.
 fn starting_run(book: Casebook) -> Size {
-  case_folder.latest_waiting(book.runs)
+  book.latest_waiting()
     else book.runs.find_last_where(run => run.status is :failed)
     else book.runs.size - 1
 }
@@ -217,7 +218,7 @@ pub fn App.ask_for_result(edit self, may_correct: Bool) {
   @asked_run = if may_correct or @book.runs[@run_cursor].status is :waiting {
     @run_cursor
   } else {
-    case_folder.latest_waiting(@book.runs)
+    @book.latest_waiting()
   }
 
   if @asked_run is none { @notice = notices.nothing_waiting() }
@@ -331,8 +332,7 @@ pub fn App.reload(edit self) {
 fn renumbered_run(at: Size, from: Casebook, to: Casebook) -> Size? {
   run = from.runs[at]
   to.find_run(run.name, run.status) else to.runs.find_where(other => {
-    (other.name == run.name or other.name.cut('-').1 == run.name[..])
-      and from.find_run(other.name, other.status) is none
+    run_names.may_be_moved(other.name, run.name) and from.find_run(other.name, other.status) is none
   })
 }
 

@@ -5,6 +5,7 @@ import file_details
 import io
 import ./casebook { BadRun, Casebook, Run, RunFile, Status }
 import ./names
+import ./run_names
 
 // What went wrong, in words for the user.
 pub data Problem { message: Text }
@@ -132,24 +133,24 @@ fn read_runs(folder: Path) -> List<RunFile> {
     invariant every done in Status.all[..at] { was_no_link(subfolder_path(folder, done)) }
     invariant every file in files { was_no_link(path_of(folder, file.status, file.name)) }
 
-    for name in run_names(folder, status) {
+    for name in listed_runs(folder, status) {
       path = path_of(folder, status, name)
       refuse_link(path)
       files.push(RunFile { name, status, text: io.read_text(path) })
     }
   }
 
-  files.sort_by(file => names.sort_key(file.name))
+  files.sort_by(file => run_names.sort_key(file.name))
   files
 }
 
-fn run_names(folder: Path, status: Status) -> List<Text> {
+fn listed_runs(folder: Path, status: Status) -> List<Text> {
   refuse_link(subfolder_path(folder, status))
   listed = io.list_names(subfolder_path(folder, status)) catch io.Error { reason: :missing, .. } {
     []
   }
 
-  listed.filter(name => not is_ignored(name))
+  listed.filter(name => not run_names.is_ignored(name))
 }
 
 // A run that's a link could read another file once it's moved, and a subfolder that's a broken link
@@ -167,26 +168,21 @@ pub spec fn was_no_link(path: Path) -> Bool {
   }
 }
 
-// Hidden files are left by editors, file managers and unfinished saves. The others are editors'
-// backups, which may have a run as it was before she corrected it.
-fn is_ignored(name: Str) -> Bool {
-  name.starts_with(".") or name.ends_with("~") or (name.starts_with("#") and name.ends_with("#"))
-}
-
 // Saves an order as a waiting run, and returns its name, which no other run has. Its number is
-// above those of earlier exports, which is how `latest_waiting` knows it.
+// above those of earlier exports, which is how `Casebook.latest_waiting` knows it.
 pub fn export(folder: Path, text: Str) -> Text {
   claim before io.save_new(_, saved, _) { saved == text.bytes }
   claim if succeeds {
     any io.save_new(path, _, _) returned _ { path == path_of(folder, :waiting, result) }
   }
 
-  taken = Status.all.flat_map(status => run_names(folder, status))
+  taken = Status.all.flat_map(status => listed_runs(folder, status))
   io.make_folders(subfolder_path(folder, :waiting))
-  var number = max(taken.size, taken.filter_map(name => export_number(name)).max() else 0)
+  highest = taken.filter_map(name => run_names.export_number(name)).max() else 0
+  var number = max(taken.size, highest)
   loop {
     number += 1
-    name = "order-{number}.txt"
+    name = run_names.of_export(number)
     if taken.has(name) { continue }
 
     // Another copy of the program may have taken the name just now.
@@ -196,19 +192,6 @@ pub fn export(folder: Path, text: Str) -> Text {
 
     return name
   }
-}
-
-// Returns the position of the latest export that's waiting, or else of the last run that is.
-pub fn latest_waiting(runs: [Run]) -> Size? {
-  positions = List.filled_by(runs.size, at => Size(at))
-  waiting = positions.filter(at => runs[at].status is :waiting)
-  waiting.max_by(at => (export_number(runs[at].name) else 0, at))
-}
-
-// A longer number can only be in a name that she chose, such as one with a time in it.
-fn export_number(name: Str) -> u32? {
-  digits = try (try name.strip_prefix("order-")).strip_suffix(".txt")
-  u32.of(try digits.to_int())
 }
 
 // Fails unless target.txt and the run's file still name what they did when `book` was loaded, and
@@ -275,7 +258,7 @@ fn move_run(folder: Path, from: Path, to: Status, name: Str) -> Text {
   var number = 0
   loop {
     number += 1
-    new_name = if number == 1 { "{name}" } else { "{number}-{name}" }
+    new_name = if number == 1 { "{name}" } else { run_names.numbered(name, number) }
     io.rename_new(from, path_of(folder, to, new_name)) catch io.Error { reason: :exists, .. } {
       continue
     }

@@ -5,6 +5,7 @@ import ./explanations {
   Evidence, Explanation, Explanations, Outcome, is_well_formed, leaves_spoiled,
 }
 import ./names
+import ./run_names
 
 // Only a run that has an outcome counts for or against an explanation.
 pub table Status | label: Str  | outcome: Outcome? {
@@ -180,6 +181,13 @@ pub fn Casebook.is_suspect(self, test: Size) -> Bool {
 
 pub fn Casebook.find_run(self, name: Str, status: Status) -> Size? {
   @runs.find_where(run => run.name == name and run.status == status)
+}
+
+// Returns the position of the latest export that's waiting, or else of the last run that is.
+pub fn Casebook.latest_waiting(self) -> Size? {
+  positions = List.filled_by(@runs.size, at => Size(at))
+  waiting = positions.filter(at => @runs[at].status is :waiting)
+  waiting.max_by(at => (run_names.export_number(@runs[at].name) else 0, at))
 }
 
 // Returns the text of a run file for these tests.

@@ -1,4 +1,4 @@
-// How tests and run files are named.
+// How tests are named.
 
 // In order of preference, so that `tests/test_cart.py::test_add` isn't split at its dot.
 const suite_separators: List<Text> = ["::", " > ", "#", ".", "/"]
@@ -65,17 +65,6 @@ pub fn shortened(name: Str, max_bytes: Size = max_shown_bytes) -> Text {
   "{name.first_bytes(max_bytes * 3 / 4)}…{name.last_bytes(max_bytes / 4)}"
 }
 
-// A key that sorts run-2 before run-10. Each number in the name is preceded by its length.
-pub fn sort_key(name: Str) -> List<Int> {
-  var key = List<Int>()
-  for piece in name.bytes.chunks_by(byte => byte.is_digit()) {
-    if piece[0].is_digit() { key.extend([Int('0'), piece.size]) }
-    for byte in piece { key.push(Int(byte)) }
-  }
-
-  key
-}
-
 expect split("f.py::K::c", "::") == ("f.py", "K::c")
 expect split("add[1/2]/x", "/") == ("add[1", "2]/x")
 expect split("cart::add", "/") == ("", "cart::add")
@@ -106,5 +95,3 @@ test "no parameters change a test's suite" (choices: List<u8>) {
 
 expect shortened("x".repeat(200)) == "x".repeat(200)
 expect shortened("a{"é".repeat(200)}z") == "a{"é".repeat(74)}…{"é".repeat(24)}z"
-
-expect sort_key("run-2.txt") < sort_key("run-10.txt") < sort_key("run-11.txt") < sort_key("s")
