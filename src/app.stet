@@ -1,11 +1,11 @@
 // The state of the interface, and what the researcher can do to it.
 import ./case_folder
 import ./casebook { Casebook, Run, Status }
-import ./design { Design, is_order_for }
+import ./design { Design, is_order_for, order_like }
 import ./explanations { Explanation }
 import ./notices { Notice }
 import ./order { Item, Move, Order }
-import ./run_names
+import ./renumbering
 import ./suggestion
 import ./verdict { Verdict }
 
@@ -63,12 +63,6 @@ fn starting_run(book: Casebook) -> Size {
   book.latest_waiting()
     else book.runs.find_last_where(run => run.status is :failed)
     else book.runs.size - 1
-}
-
-fn order_like(book: Casebook, tests: [Size]) -> Order {
-  claim is_order_for(book, result)
-
-  Order.like(tests, book.suite_of, book.suites.size, book.target())
 }
 
 pub fn App.selected(self) -> Item { @design.rows[@cursor].item }
@@ -304,11 +298,11 @@ pub fn App.reload(edit self) {
     return
   }
 
-  item = renumbered_item(@selected(), @book.value, book)
-  @design = Frozen.of(Design.new(book, renumbered_order(@design.order, @book.value, book)))
+  item = renumbering.of_item(@selected(), @book.value, book)
+  @design = Frozen.of(Design.new(book, renumbering.of_order(@design.order, @book.value, book)))
   @cursor = if item is some(kept) { @design.row_of(kept) } else { 0 }
   if @previous is some(arranged) {
-    @previous = Frozen.of(renumbered_order(arranged.value, @book.value, book))
+    @previous = Frozen.of(renumbering.of_order(arranged.value, @book.value, book))
   }
 
   selected = @book.runs[@run_cursor]
@@ -316,7 +310,7 @@ pub fn App.reload(edit self) {
     none => book.find_run(selected.name, selected.status)
     some(:select(name, status)) => book.find_run(name, status)
     some(:ask_again(at)) => {
-      @asked_run = renumbered_run(at, @book.value, book)
+      @asked_run = renumbering.of_run(at, @book.value, book)
       @asked_run
     }
   }
@@ -326,39 +320,4 @@ pub fn App.reload(edit self) {
   @load_problem = none
   @verdict = verdict.of(book)
   @book = Frozen.of(book)
-}
-
-// A run that's no longer in its place may have been moved, and given a number in front.
-fn renumbered_run(at: Size, from: Casebook, to: Casebook) -> Size? {
-  run = from.runs[at]
-  to.find_run(run.name, run.status) else to.runs.find_where(other => {
-    run_names.may_be_moved(other.name, run.name) and from.find_run(other.name, other.status) is none
-  })
-}
-
-fn renumbered_item(item: Item, from: Casebook, to: Casebook) -> Item? {
-  match item {
-    :suite(suite) => :suite(try to.suites.find(from.suites[suite]))
-    :test(test) => :test(try to.tests.find(from.tests[test]))
-  }
-}
-
-// The tests that both casebooks have keep their places, even those that are left out, except that
-// suites that have changed are gathered. A new test is left out, unless it's the target.
-fn renumbered_order(arranged: Order, from: Casebook, to: Casebook) -> Order {
-  claim is_order_for(to, result)
-
-  numbers = casebook.numbered(to.tests)
-  var listed = List<Size>(), left_out = List<Size>()
-  for item in arranged.items() {
-    if item is :test(test) and numbers.get(from.tests[test]) is some(number) {
-      listed.push(number)
-      if not arranged.includes(test) { left_out.push(number) }
-    }
-  }
-
-  listed.push_unique(to.target())
-  var renumbered = order_like(to, listed)
-  for test in left_out { renumbered.toggle(:test(test)) }
-  renumbered
 }

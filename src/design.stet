@@ -26,6 +26,12 @@ pub spec fn is_order_for(book: Casebook, arranged: Order) -> Bool {
   arranged.suite_of == book.suite_of and arranged.target == book.tests.size - 1
 }
 
+pub fn order_like(book: Casebook, tests: [Size]) -> Order {
+  claim is_order_for(book, result)
+
+  Order.like(tests, book.suite_of, book.suites.size, book.target())
+}
+
 // It arranges this casebook's tests, and counts this casebook's explanations.
 pub spec fn Design.is_for(self, book: Casebook) -> Bool {
   is_order_for(book, @order)
