@@ -162,7 +162,7 @@ fn refuse_link(path: Path) {
 }
 
 // The path itself has been looked at during this call, and wasn't a symbolic link.
-pub spec fn was_no_link(path: Path) -> Bool {
+spec fn was_no_link(path: Path) -> Bool {
   any file_details.metadata(file, follow) returned found {
     file == path and not follow and found?.kind != :link
   }
@@ -206,6 +206,15 @@ pub fn check_unchanged(folder: Path, book: Casebook, run: Run) {
   check_names(path, run.tests, book.tests)
 }
 
+// During this call, target.txt and the run's file have been read, and named what they do in `book`.
+// The run wasn't a link, which could read another file once it had moved.
+pub spec fn was_unchanged(folder: Path, book: Casebook, run: Run) -> Bool {
+  path = path_of(folder, run.status, run.name)
+  was_read_as(target_path(folder), [book.target()], book.tests)
+    and was_read_as(path, run.tests, book.tests)
+    and was_no_link(path)
+}
+
 fn check_names(path: Path, tests: [Size], all: [Text]) {
   claim succeeds == was_read_as(path, tests, all)
 
@@ -214,7 +223,7 @@ fn check_names(path: Path, tests: [Size], all: [Text]) {
 }
 
 // The file has been read during this call, and named just these tests, in this order.
-pub spec fn was_read_as(path: Path, tests: [Size], all: [Text]) -> Bool {
+spec fn was_read_as(path: Path, tests: [Size], all: [Text]) -> Bool {
   any io.read_text(file, _) returned text {
     file == path and casebook.stand_for(tests, casebook.names_in(text), all)
   }

@@ -32,40 +32,21 @@ pub fn App.ask_for_result(edit self, may_correct: Bool) {
 
 pub fn App.cancel_question(edit self) { @asked_run = none }
 
+// The run whose result is being asked for.
+spec fn App.asked(self) -> Run? { @book.runs.get(try @asked_run) }
+
 pub fn App.answer(edit self, status: Status) {
-  // The result goes to the run that she was asked about, whatever order is on the screen.
+  // The result goes to the run that she was asked about, whatever order is on the screen. It counts
+  // only for the target and the order that she was asked about.
   claim before case_folder.set_status(folder, name, from, to) {
-    folder == old @folder
-      and to == status
-      and (old @asked_run) is some(at)
-      and (old @book).runs.get(at) is some(asked)
-      and name == asked.name
-      and from == asked.status
-  }
-
-  // It counts only for the target and the order that she was asked about.
-  claim before case_folder.set_status(folder, name, from, _) {
-    (old @asked_run) is some(at)
-      and (old @book).runs.get(at) is some(asked)
-      and case_folder.was_read_as(
-        case_folder.target_path(folder),
-        [(old @book).target()],
-        (old @book).tests,
-      )
-      and case_folder.was_read_as(
-        case_folder.path_of(folder, from, name),
-        asked.tests,
-        (old @book).tests,
-      )
-  }
-
-  // A link could read another file once it had moved.
-  claim before case_folder.set_status(folder, name, from, _) {
-    case_folder.was_no_link(case_folder.path_of(folder, from, name))
+    (old self).asked() is some(asked)
+      and folder == old @folder
+      and (name, from, to) == (asked.name[..], asked.status, status)
+      and case_folder.was_unchanged(folder, (old @book).value, asked)
   }
 
   // It's never dropped, unless the run already has it, or a file isn't as it was loaded.
-  claim if (old @asked_run) is some(at) and (old @book).runs.get(at) is some(asked) {
+  claim if (old self).asked() is some(asked) {
     case_folder.set_status.calls.size
       == Int(asked.status != status and case_folder.check_unchanged never failed)
   }
