@@ -7,8 +7,8 @@ pub fn App.export(edit self) {
     folder == old @folder and text == (old @book).file_text((old @design).tests)
   }
 
-  name = case_folder.export(@folder, @book.file_text(@design.tests)) catch e {
-    return @report_failure(notices.not_exported(case_folder.describe(e)))
+  name = case_folder.export(@folder, @book.file_text(@design.tests)) catch problem {
+    return @report_failure(notices.not_exported(problem.message))
   }
 
   @show_run(name, :waiting)
@@ -57,9 +57,9 @@ pub fn App.answer(edit self, status: Status) {
     case_folder.check_unchanged(@folder, @book.value, run)
     if run.status == status { return }
     case_folder.set_status(@folder, run.name, run.status, status)
-  } catch e {
+  } catch problem {
     @follow_up = :ask_again(asked_at)
-    return @report_failure(notices.not_filed(case_folder.describe(e)))
+    return @report_failure(notices.not_filed(problem.message))
   }
 
   count_before = @book.explanations.count()
