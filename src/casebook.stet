@@ -171,9 +171,7 @@ spec fn is_evidence_of(evidence: Evidence, run: Run, target: Int) -> Bool {
 
 pub fn Casebook.target(self) -> Size { @tests.size - 1 }
 
-pub fn Casebook.short_name(self, test: Size, max_bytes: Size = names.max_shown_bytes) -> Text {
-  names.shortened(@tests[test], max_bytes)
-}
+pub fn Casebook.target_name(self) -> Str { @tests[@target()] }
 
 pub fn Casebook.is_suspect(self, test: Size) -> Bool {
   test != @target() and @explanations.blame[test] > 0

@@ -3,9 +3,6 @@
 // In order of preference, so that `tests/test_cart.py::test_add` isn't split at its dot.
 const suite_separators: List<Text> = ["::", " > ", "#", ".", "/"]
 
-// A name in a sentence is never longer than this, and is shorter if the screen is crowded.
-pub const max_shown_bytes = 200
-
 // Returns a test's suite, and the rest of its name. The suite is empty if the name has none.
 pub fn split(name: Str, separator: Str?) -> (Str, Str) {
   claim if separator is some(given) { is_split_at_first(name, given, result.0, result.1) }
@@ -59,12 +56,6 @@ fn find_last_outside_brackets(name: Str, separator: Str) -> Size? {
   found
 }
 
-// Cuts the middle out of a name that's too long for a sentence, as one with data in it may be.
-pub fn shortened(name: Str, max_bytes: Size = max_shown_bytes) -> Text {
-  if name.size <= max_bytes { return name }
-  "{name.first_bytes(max_bytes * 3 / 4)}…{name.last_bytes(max_bytes / 4)}"
-}
-
 expect split("f.py::K::c", "::") == ("f.py", "K::c")
 expect split("add[1/2]/x", "/") == ("add[1", "2]/x")
 expect split("cart::add", "/") == ("", "cart::add")
@@ -92,6 +83,3 @@ test "no parameters change a test's suite" (choices: List<u8>) {
     expect guess_split("Cart{separator}{rest}") == ("Cart", rest[..])
   }
 }
-
-expect shortened("x".repeat(200)) == "x".repeat(200)
-expect shortened("a{"é".repeat(200)}z") == "a{"é".repeat(74)}…{"é".repeat(24)}z"

@@ -1,5 +1,6 @@
 // What she's told after a key.
-import ./casebook { Casebook, Run, Status }
+import ./casebook { Run, Status }
+import ./shorten
 
 // A message that stays until the next key.
 pub data Notice { text: Text, is_error: Bool = false }
@@ -13,8 +14,8 @@ pub fn copied(run: Run, tests: [Size]) -> Notice {
   Notice { text: "{text}." }
 }
 
-pub fn put_before_target(book: Casebook, test: Size) -> Notice {
-  Notice { text: "{book.short_name(test)} now runs just before the target." }
+pub fn put_before_target(test: Str) -> Notice {
+  Notice { text: "{shorten.name(test)} now runs just before the target." }
 }
 
 pub fn needs_another_test() -> Notice {

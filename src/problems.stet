@@ -1,6 +1,6 @@
 // Why a case can't be loaded or changed, in words for the user.
 import io
-import ./names
+import ./shorten
 
 pub data Problem { message: Text }
 
@@ -36,7 +36,7 @@ pub fn not_one_separator(path: Path) -> Problem {
 }
 
 pub fn unused_separator(path: Path, separator: Str) -> Problem {
-  Problem { message: "{path.display()}: no test's name has \"{names.shortened(separator)}\"" }
+  Problem { message: "{path.display()}: no test's name has \"{shorten.name(separator)}\"" }
 }
 
 pub fn no_runs(folder: Path) -> Problem {
@@ -45,7 +45,7 @@ pub fn no_runs(folder: Path) -> Problem {
 
 // The run doesn't have the target just once.
 pub fn bad_run(path: Path, target: Str, target_turns: Size) -> Problem {
-  name = names.shortened(target)
+  name = shorten.name(target)
   fault = if target_turns == 0 { "doesn't run {name}" } else { "runs {name} more than once" }
   Problem { message: "{path.display()} {fault}" }
 }

@@ -2,7 +2,7 @@
 import ./casebook { Casebook, Run, is_conflict_in, lead_up }
 import ./dividing { can_be_told_apart, differ_only_on_cleaner }
 import ./explanations { Explanation }
-import ./names
+import ./shorten
 
 pub type Verdict =
   // The runs at these positions have the same order and different results.
@@ -71,28 +71,39 @@ pub fn of(book: Casebook) -> Verdict {
   }
 }
 
-pub fn Verdict.describe(self, book: Casebook, name_bytes: Size = names.max_shown_bytes) -> Text {
+pub fn Verdict.describe(self, book: Casebook, name_bytes: Size = shorten.max_name_bytes) -> Text {
   match self {
     :not_the_order(first, second) => {
       (one, other) = (book.runs[first], book.runs[second])
       extent = if one.tests == other.tests { "" } else { " up to the target" }
-      both = [one, other].map(run => "{names.shortened(run.name, name_bytes)} {run.status.label}")
+      both = [one, other].map(run => "{shorten.name(run.name, name_bytes)} {run.status.label}")
       "Order alone can't explain the failure: {both.join(" and ")} with the same order{extent}."
     }
-    :needs_no_spoiler(at) => "{book.short_name(book.target(), name_bytes)} failed in {names.shortened(book.runs[at].name, name_bytes)} with nothing before it, so it needs no spoiler to fail."
+    :needs_no_spoiler(at) => {
+      target = shorten.name(book.target_name(), name_bytes)
+      run = shorten.name(book.runs[at].name, name_bytes)
+      "{target} failed in {run} with nothing before it, so it needs no spoiler to fail."
+    }
     :unexplained => "No one spoiler with at most one cleaner fits all of these runs. More tests may be involved, or a result may be wrong."
     :never_failed => "No recorded run has failed yet, so there may be nothing to explain."
     :several_suspects(count) => "{count.with_commas()} tests could be the spoiler."
-    :cleaner_unknown(spoiler) => "Every explanation blames {book.short_name(spoiler, name_bytes)}. They differ on what cleans up."
-    :cleaner_out_of_reach(spoiler) => "Every explanation blames {book.short_name(spoiler, name_bytes)}. No order that keeps suites together can tell them apart."
+    :cleaner_unknown(test) => {
+      spoiler = shorten.name(book.tests[test], name_bytes)
+      "Every explanation blames {spoiler}. They differ on what cleans up."
+    }
+    :cleaner_out_of_reach(test) => {
+      spoiler = shorten.name(book.tests[test], name_bytes)
+      "Every explanation blames {spoiler}. No order that keeps suites together can tell them apart."
+    }
     :solved(explanation) => {
+      spoiler = shorten.name(book.tests[explanation.spoiler], name_bytes)
       cleaner = if explanation.cleaner is some(test) {
-        book.short_name(test, name_bytes)
+        shorten.name(book.tests[test], name_bytes)
       } else {
         "no test"
       }
 
-      "One explanation is left: {book.short_name(explanation.spoiler, name_bytes)} spoils, and {cleaner} cleans up."
+      "One explanation is left: {spoiler} spoils, and {cleaner} cleans up."
     }
   }
 }

@@ -9,8 +9,7 @@ import ./explanations { Explanation, Tally }
 import ./help
 import ./names
 import ./sentences { Sentences }
-
-const max_char_bytes = 4
+import ./shorten
 
 // The border of the order's panel, its columns' titles, and the selected row.
 const min_order_rows = 4
@@ -262,19 +261,11 @@ fn explanation_cell(app: App, explanation: Explanation, column: Size) {
   }
 }
 
-// Long names mostly differ at their ends, so it's the start that's cut off.
 fn name_cell(name: Str, style: Style = Style {}) {
-  ui.with_size(height: :fixed(1), (columns, _) => ui.label(end_of(name, columns), style: style))
-}
-
-fn end_of(name: Str, columns: Size) -> Text {
-  if tui.display_width(name) <= columns { return name }
-  var end = name.last_bytes(columns * max_char_bytes)
-  while not end.is_empty() and tui.display_width(end) >= columns {
-    end = end.last_bytes(end.size - 1)
-  }
-
-  "…{end}"
+  ui.with_size(
+    height: :fixed(1),
+    (columns, _) => ui.label(shorten.cell(name, columns), style: style),
+  )
 }
 
 fn result_dialog(edit app: App, at: Size) {
@@ -289,7 +280,7 @@ fn result_dialog(edit app: App, at: Size) {
     }
 
     path = case_folder.path_of(app.folder, run.status, run.name).display()
-    ui.text("What did {app.book.short_name(app.book.target())} do in {path}?")
+    ui.text("What did {shorten.name(app.book.target_name())} do in {path}?")
     if run.tests != app.design.tests {
       ui.text(
         "That isn't the order on the screen. The result goes to the order in the file.",

@@ -2,5 +2,3 @@
 expect failing_width(Tally { failing: 1, passing: 999 }, 10) == 1
 expect failing_width(Tally { failing: 5, passing: 5 }, 10) == 5
 expect failing_width(Tally { failing: 999, passing: 1 }, 10) == 9
-
-expect end_of("cart::add", 9) == "cart::add" and end_of("cart::añadir", 6) == "…ñadir"

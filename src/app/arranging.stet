@@ -27,7 +27,7 @@ pub fn App.put_before_target(edit self) {
     var arranged = copy @design.order
     arranged.put_before_target(test)
     @set_order(arranged)
-    @notice = notices.put_before_target(@book.value, test)
+    @notice = notices.put_before_target(@book.tests[test])
   } else {
     @notice = notices.needs_another_test()
   }

@@ -4,7 +4,7 @@ import extra/term_ui as ui
 import ../app { App }
 import ../case_folder
 import ../casebook { Status }
-import ../names
+import ../shorten
 import ./cases { open_on_failure, replace_case, usual_disk }
 import ./driver { Screen, back_tab, down, end_key, open, right, shows_division }
 
@@ -57,7 +57,7 @@ test "the test stays in view after a long move, and a long name is cut short in 
 
   screen.select(name)
   expect screen.press("b").contains("x1] now runs just before the target.")
-  expect screen.app.notice?.text == "{names.shortened(name)} now runs just before the target."
+  expect screen.app.notice?.text == "{shorten.name(name)} now runs just before the target."
   expect screen.highlighted().starts_with("• …") and screen.highlighted().contains("x1]")
 }
 
