@@ -34,38 +34,73 @@ const explanation_columns = [
   ui.TableColumn { title: "Predicts", width: :fixed(8) },
 ]
 
-// This runs again after every key, so the state may change only inside a handler.
-pub fn show(edit app: App) {
-  ui.with_size((columns, rows) => {
-    whole_screen(edit app, sentences.fitted(app, columns, rows_for_sentences(app, rows)))
-  })
+// The screen has nothing but these, and the dialogs that cover them.
+type Section = summary | order_and_runs | division | explanations | messages | keys
+
+// Those that are shown, from top to bottom.
+fn sections(app: App) -> List<Section> {
+  has_explanations = app.book.explanations.count() > 0
+  Section.all.filter(section => has_explanations or section is not :division | :explanations)
 }
 
-// What's left after the order, the line of keys, and any explanations and their division.
-fn rows_for_sentences(app: App, rows: Size) -> Int {
-  left = rows - min_order_rows - 1
-  if app.book.explanations.count() == 0 {
-    left
-  } else {
-    left - rows * explanations_percent / 100 - 1
+// The rows that it keeps on a screen this tall. The sentences are cut to fit in those that are
+// left.
+fn Section.reserved_rows(self, screen_rows: Size) -> Int {
+  match self {
+    :summary | :messages => 0
+    :order_and_runs => min_order_rows
+    :division | :keys => 1
+    :explanations => screen_rows * explanations_percent / 100
   }
 }
 
-fn whole_screen(edit app: App, said: Sentences) {
-  ui.intercept_keys(_ => {
-    app.notice = none
-    false
-  })
+fn Section.show(self, edit app: App, said: Sentences) {
+  match self {
+    :summary => summary(app, said)
+    :order_and_runs => ui.row(() => {
+      order_panel(edit app)
+      runs_panel(edit app)
+    })
+    :division => division(app.design.total)
+    :explanations => explanations_panel(edit app)
+    :messages => messages(app, said)
+    :keys => key_line(edit app)
+  }
+}
 
-  summary(app, said)
-  ui.row(() => {
-    order_panel(edit app)
-    runs_panel(edit app)
-  })
+// This runs again after every key, so only a handler may act on one.
+pub fn show(edit app: App) {
+  ui.with_size((columns, rows) => {
+    shown = sections(app)
+    spare_rows = rows - shown.sum(section => section.reserved_rows(rows))
+    said = sentences.fitted(app, columns, spare_rows)
 
-  division(app.design.total)
-  explanations_panel(edit app)
-  messages(app, said)
+    ui.intercept_keys(_ => {
+      app.notice = none
+      false
+    })
+
+    keep_track_of_focus(edit app)
+    for section in shown { section.show(edit app, said) }
+    if app.asked_run is some(at) { result_dialog(edit app, at) }
+    if app.is_showing_help { help.show(edit app.is_showing_help) }
+  })
+}
+
+// If the list of explanations disappears while it has the focus, the focus goes to the order. Left
+// to itself, it could go to the runs, where r corrects a result.
+fn keep_track_of_focus(edit app: App) {
+  if sections(app).has(:explanations) {
+    // A dialog only borrows the focus, so what counts is who had it before.
+    if not app.has_dialog() { app.is_in_explanations = ui.has_focus("explanations") }
+  } else if app.is_in_explanations {
+    app.is_in_explanations = false
+    ui.focus("order")
+  }
+}
+
+// The keys that work in every panel, and the line that lists those that work now.
+fn key_line(edit app: App) {
   if ui.is_pressed(:char('s'), help: "suggest") { app.suggest() }
   if ui.is_pressed(:char('e'), help: "export") { app.export() }
   if ui.is_pressed(:char('r'), help: "result") {
@@ -79,8 +114,6 @@ fn whole_screen(edit app: App, said: Sentences) {
 
   // A dialog lists its own keys.
   if app.has_dialog() { ui.label("") } else { ui.key_help() }
-  if app.asked_run is some(at) { result_dialog(edit app, at) }
-  if app.is_showing_help { help.show(edit app.is_showing_help) }
 }
 
 fn summary(app: App, said: Sentences) {
@@ -199,7 +232,6 @@ table status_style(status: Status) -> Style {
 }
 
 fn division(total: Tally) {
-  if total.failing + total.passing == 0 { return }
   ui.row(gap: 1, () => {
     ui.label("{total.failing.with_commas()} left if it fails", style: failure_style)
     ui.canvas(height: :fixed(1), (edit frame) => draw_bar(edit frame, total))
@@ -222,13 +254,6 @@ fn failing_width(total: Tally, columns: Size) -> Size {
 
 fn explanations_panel(edit app: App) {
   count = app.book.explanations.count()
-  if count == 0 {
-    // Left to itself, the focus could go to the runs, where r corrects a result.
-    if replace(edit app.is_in_explanations, false) { ui.focus("order") }
-    return
-  }
-
-  if not app.has_dialog() { app.is_in_explanations = ui.has_focus("explanations") }
   ui.panel(
     "{count.with_commas()} {if count == 1 { "explanation" } else { "explanations" }}",
     height: :percent(explanations_percent),
