@@ -1,6 +1,6 @@
 // The page that ? shows.
 import extra/term_ui as ui
-import extra/tui { Style }
+import ./styles
 
 const introduction = "An explanation names a spoiler, and perhaps a cleaner. It predicts that the target (▶) fails if the spoiler has run and the cleaner hasn't run since. Fail and Pass count the predictions of those that blame each test. An order that divides them evenly teaches the most."
 
@@ -28,7 +28,7 @@ pub fn show(edit is_open: Bool) {
     ui.column(() => {
       for (key, action) in keys {
         ui.row(() => {
-          ui.label(key, style: Style { bold: true }, width: :fixed(7))
+          ui.label(key, style: styles.heading, width: :fixed(7))
           ui.label(action)
         })
       }

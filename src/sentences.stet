@@ -1,7 +1,8 @@
 // The sentences above and below the panels, cut short enough to leave the panels their room.
-import extra/tui
+import extra/tui { Style }
 import ./app { App }
 import ./shorten
+import ./styles
 
 // A message is already put together, so it's cut as a whole. It gets the room of this many names.
 const names_per_message = 3
@@ -13,7 +14,10 @@ const min_message_bytes = 90
 // about 20 tries at most for ordinary messages, and cuts at most a tenth more than it had to.
 const percent_kept_per_try = 90
 
-pub data Sentences { heading: Text, verdict: Text, notice: Text?, problem: Text? }
+pub data Sentence { text: Text, style: Style }
+
+// `summary` is the heading and the verdict. `messages` has any notice, and then any problem.
+pub data Sentences { summary: List<Sentence>, messages: List<Sentence> }
 
 // They're cut only if they wouldn't fit in this many columns and rows.
 pub fn fitted(app: App, columns: Size, rows: Int) -> Sentences {
@@ -29,20 +33,30 @@ pub fn fitted(app: App, columns: Size, rows: Int) -> Sentences {
 fn cut_to(app: App, message_bytes: Size) -> Sentences {
   name_bytes = min(message_bytes / names_per_message, shorten.max_name_bytes)
   target = shorten.name(app.book.target_name(), name_bytes)
-  Sentences {
-    heading: shorten.to_one_line("Why does {target} fail?"),
-    verdict: shorten.to_one_line(app.verdict.describe(app.book.value, name_bytes)),
-    notice: app.notice.map(notice => {
-      shorten.to_one_line(shorten.message(notice.text, message_bytes))
-    }),
-    problem: app.load_problem.map(problem => {
-      reason = shorten.to_one_line(shorten.message(problem, message_bytes))
-      "The screen is out of date: {reason}. Fix that, and press l."
-    }),
+  summary: List<Sentence> = [
+    sentence("Why does {target} fail?", styles.heading),
+    sentence(app.verdict.describe(app.book.value, name_bytes), styles.of_verdict(app.verdict)),
+  ]
+
+  var messages = List<Sentence>()
+  if app.notice is some(notice) {
+    style = if notice.is_error { styles.error } else { styles.news }
+    messages.push(sentence(shorten.message(notice.text, message_bytes), style))
   }
+
+  if app.load_problem is some(problem) {
+    text =
+      "The screen is out of date: {shorten.message(problem, message_bytes)}. Fix that, and press l."
+    messages.push(sentence(text, styles.error))
+  }
+
+  Sentences { summary, messages }
+}
+
+fn sentence(text: Str, style: Style) -> Sentence {
+  Sentence { text: shorten.to_one_line(text), style }
 }
 
 fn Sentences.rows(self, columns: Size) -> Int {
-  all: List<Text?> = [@heading, @verdict, @notice, @problem]
-  all.filter_map(text => text).sum(text => tui.wrap([tui.Run { text }], columns).size)
+  (@summary + @messages).sum(one => tui.wrap([tui.Run { text: one.text }], columns).size)
 }

@@ -3,24 +3,19 @@ import extra/term_ui as ui
 import extra/tui { Frame, Style }
 import ./app { App }
 import ./case_folder
-import ./casebook { Status }
 import ./design { Row }
 import ./explanations { Explanation, Tally }
 import ./help
 import ./names
-import ./sentences { Sentences }
+import ./sentences { Sentence, Sentences }
 import ./shorten
+import ./styles
 
 // The border of the order's panel, its columns' titles, and the selected row.
 const min_order_rows = 4
 const explanations_percent = 30
 
 pub const question_columns = 64
-
-const failure_style = Style { color: :red }
-const pass_style = Style { color: :green }
-const warning_style = Style { color: :yellow }
-const error_style = Style { color: :red, bold: true }
 
 const order_columns = [
   ui.TableColumn { title: "Suite and test" },
@@ -56,14 +51,14 @@ fn Section.reserved_rows(self, screen_rows: Size) -> Int {
 
 fn Section.show(self, edit app: App, said: Sentences) {
   match self {
-    :summary => summary(app, said)
+    :summary => paragraphs(said.summary)
     :order_and_runs => ui.row(() => {
       order_panel(edit app)
       runs_panel(edit app)
     })
     :division => division(app.design.total)
     :explanations => explanations_panel(edit app)
-    :messages => messages(app, said)
+    :messages => paragraphs(said.messages)
     :keys => key_line(edit app)
   }
 }
@@ -116,29 +111,8 @@ fn key_line(edit app: App) {
   if app.has_dialog() { ui.label("") } else { ui.key_help() }
 }
 
-fn summary(app: App, said: Sentences) {
-  ui.text(said.heading, style: Style { bold: true })
-  style = match app.verdict {
-    :not_the_order(_, _) | :needs_no_spoiler(_) | :unexplained => Style {
-      color: :yellow,
-      bold: true,
-    }
-    :solved(_) | :cleaner_unknown(_) | :cleaner_out_of_reach(_) => Style { color: :cyan }
-    :never_failed | :several_suspects(_) => Style {}
-  }
-
-  ui.text(said.verdict, style: style)
-}
-
-fn messages(app: App, said: Sentences) {
-  if said.notice is some(text) {
-    ui.text(
-      text,
-      style: if app.notice?.is_error == true { error_style } else { Style { color: :cyan } },
-    )
-  }
-
-  if said.problem is some(text) { ui.text(text, style: error_style) }
+fn paragraphs(all: [Sentence]) {
+  for sentence in all { ui.text(sentence.text, style: sentence.style) }
 }
 
 fn order_panel(edit app: App) {
@@ -152,8 +126,8 @@ fn order_panel(edit app: App) {
         row = app.design.rows[at]
         match column {
           0 => item_name(app, row)
-          1 => count_cell(row.tally.failing, failure_style)
-          else => count_cell(row.tally.passing, pass_style)
+          1 => count_cell(row.tally.failing, styles.failure)
+          else => count_cell(row.tally.passing, styles.pass)
         }
       },
     )
@@ -182,15 +156,15 @@ fn item_name(app: App, row: Row) {
   match row.item {
     :suite(suite) => {
       name = app.book.suites[suite]
-      name_cell(if name.is_empty() { "(no suite)" } else { name }, Style { bold: true })
+      name_cell(if name.is_empty() { "(no suite)" } else { name }, styles.heading)
     }
     :test(test) => {
       (mark, style) = if test == app.book.target() {
-        ("▶", Style { color: :yellow, bold: true })
+        ("▶", styles.target)
       } else if app.design.order.includes(test) {
-        ("•", Style { dim: row.is_after_target })
+        ("•", if row.is_after_target { styles.faint } else { styles.plain })
       } else {
-        ("×", Style { dim: true, strike: true })
+        ("×", styles.left_out)
       }
 
       ui.row(() => {
@@ -212,7 +186,7 @@ fn runs_panel(edit app: App) {
       is_in_conflict = app.book.conflict is some((first, second)) and (at == first or at == second)
       ui.row(gap: 1, () => {
         mark = if is_in_conflict { " !" } else { "" }
-        ui.label("{run.status.label}{mark}", style: status_style(run.status), width: :fixed(9))
+        ui.label("{run.status.label}{mark}", style: styles.of_status(run.status), width: :fixed(9))
         name_cell(run.name)
       })
     })
@@ -224,25 +198,18 @@ fn runs_panel(edit app: App) {
   })
 }
 
-table status_style(status: Status) -> Style {
-  :passed    => pass_style
-  :failed    => failure_style
-  :waiting   => Style { color: :yellow }
-  :set_aside => Style { dim: true }
-}
-
 fn division(total: Tally) {
   ui.row(gap: 1, () => {
-    ui.label("{total.failing.with_commas()} left if it fails", style: failure_style)
+    ui.label("{total.failing.with_commas()} left if it fails", style: styles.failure)
     ui.canvas(height: :fixed(1), (edit frame) => draw_bar(edit frame, total))
-    ui.label("{total.passing.with_commas()} left if it passes", style: pass_style)
+    ui.label("{total.passing.with_commas()} left if it passes", style: styles.pass)
   })
 }
 
 fn draw_bar(edit frame: Frame, total: Tally) {
   failing = failing_width(total, frame.columns)
-  frame.put(0, 0, "█".repeat(failing), failure_style)
-  frame.put(failing, 0, "░".repeat(frame.columns - failing), pass_style)
+  frame.put(0, 0, "█".repeat(failing), styles.failure)
+  frame.put(failing, 0, "░".repeat(frame.columns - failing), styles.pass)
 }
 
 // A side that has any explanations gets a cell, so that a full bar always means no division.
@@ -278,15 +245,15 @@ fn explanation_cell(app: App, explanation: Explanation, column: Size) {
   match (column, explanation.cleaner) {
     (0, _) => name_cell(app.book.tests[explanation.spoiler])
     (1, some(cleaner)) => name_cell(app.book.tests[cleaner])
-    (1, none) => ui.label("(none)", style: Style { dim: true })
+    (1, none) => ui.label("(none)", style: styles.faint)
     else => match explanation.predict(app.design.earlier) {
-      :failed => ui.label("fail", style: failure_style)
-      :passed => ui.label("pass", style: pass_style)
+      :failed => ui.label("fail", style: styles.failure)
+      :passed => ui.label("pass", style: styles.pass)
     }
   }
 }
 
-fn name_cell(name: Str, style: Style = Style {}) {
+fn name_cell(name: Str, style: Style = styles.plain) {
   ui.with_size(
     height: :fixed(1),
     (columns, _) => ui.label(shorten.cell(name, columns), style: style),
@@ -300,7 +267,7 @@ fn result_dialog(edit app: App, at: Size) {
     if run.status is not :waiting {
       ui.text(
         "This run is already filed as {run.status.label}. Another answer changes that.",
-        style: warning_style,
+        style: styles.warning,
       )
     }
 
@@ -309,14 +276,14 @@ fn result_dialog(edit app: App, at: Size) {
     if run.tests != app.design.tests {
       ui.text(
         "That isn't the order on the screen. The result goes to the order in the file.",
-        style: warning_style,
+        style: styles.warning,
       )
     }
 
     if app.book.runs.count(other => other.status is :waiting) > 1 {
       ui.text(
         "Several orders are waiting. For another, cancel and select it in the list of runs.",
-        style: warning_style,
+        style: styles.warning,
       )
     }
 
