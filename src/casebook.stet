@@ -4,6 +4,7 @@ import ./conflicts
 import ./explanations {
   Evidence, Explanation, Explanations, Outcome, is_well_formed, leaves_spoiled,
 }
+import ./lists { has_no_repeats }
 import ./names
 import ./run_names
 
@@ -55,7 +56,7 @@ pub type Casebook {
   pub readonly conflict: (Size, Size)?,
 }
   claim @tests.size == @suite_of.size == @explanations.blame.size + 1
-  claim are_distinct(@tests) and are_distinct(@suites)
+  claim has_no_repeats(@tests) and has_no_repeats(@suites)
   claim every test, suite in @suite_of {
     suite < @suites.size and @suites[suite] == names.split(@tests[test], @separator).0
   }
@@ -63,12 +64,6 @@ pub type Casebook {
   claim @suite_of == suites_of(@tests, @separator).1
   claim are_those_that_fit(@explanations, @runs, @tests.size - 1)
   claim is_conflict_in(@conflict, @runs, @tests.size - 1)
-
-spec fn are_distinct(all: [Text]) -> Bool {
-  every first in 0..all.size {
-    every second in 0..first { all[first] != all[second] }
-  }
-}
 
 // Each of the numbers is the position in `all` of the matching name.
 pub spec fn stand_for(numbers: [Size], named: [Str], all: [Text]) -> Bool {
@@ -225,7 +220,7 @@ spec fn is_named_in(test: Str, files: [RunFile]) -> Bool {
 
 // A run with no result adds its tests too, so that setting one aside never loses an explanation.
 fn tests_named_in(files: [RunFile], target: Str) -> List<Text> {
-  claim are_distinct(result) and result.last() == target
+  claim has_no_repeats(result) and result.last() == target
   claim every test in result { test == target or is_named_in(test, files) }
 
   var others = Set<Text>()
@@ -244,7 +239,7 @@ fn tests_named_in(files: [RunFile], target: Str) -> List<Text> {
 
 // Returns the suites' names, and the number of each test's suite.
 fn suites_of(tests: [Text], separator: Str?) -> (List<Text>, List<Size>) {
-  claim are_distinct(result.0) and result.1.size == tests.size
+  claim has_no_repeats(result.0) and result.1.size == tests.size
   claim every test, suite in result.1 {
     suite < result.0.size and result.0[suite] == names.split(tests[test], separator).0
   }
@@ -272,7 +267,7 @@ fn number_of(name: Str, numbers: Map<Text, Size>) -> Size {
 }
 
 fn read_run(file: RunFile, all: [Text], numbers: Map<Text, Size>) -> Run {
-  proved require all.size > 0, are_distinct(all), is_numbering(numbers, all)
+  proved require all.size > 0, has_no_repeats(all), is_numbering(numbers, all)
   claim succeeds == (names_in(file.text).count(name => name == all[all.size - 1]) == 1)
   claim if succeeds {
     result.name == file.name

@@ -1,6 +1,7 @@
 // An order, together with how it would divide the explanations.
 import ./casebook { Casebook, Run }
 import ./explanations { Explanation, Tally, is_tally_of, leaves_spoiled }
+import ./lists { has_no_repeats }
 import ./order { Item, Order }
 
 // `tally` counts the explanations whose spoiler is this test, or is in this suite.
@@ -15,7 +16,7 @@ pub type Design {
   pub readonly total: Tally,
 }
   claim order.keeps_suites_together(@tests, @order.suite_of)
-  claim order.has_no_repeats(@tests) and @tests.has(@order.target)
+  claim has_no_repeats(@tests) and @tests.has(@order.target)
   claim @order.runs_as(@tests)
   claim @earlier == casebook.lead_up(@tests, @order.target)
   claim @rows.map(row => row.item) == @order.items()
@@ -50,7 +51,7 @@ spec fn blamed_on(item: Item, book: Casebook) -> List<Explanation> {
 
 spec fn blamed_in(suite: Size, book: Casebook, end: Size) -> List<Explanation> {
   require end <= book.explanations.blame.size
-  claim explanations.has_no_repeats(result) and every one: Explanation {
+  claim has_no_repeats(result) and every one: Explanation {
     result.has(one)
       == (one.spoiler < end and book.suite_of[one.spoiler] == suite and book.explanations.has(one))
   }

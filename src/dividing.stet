@@ -3,6 +3,7 @@ part proofs/dividing
 
 import ./casebook { Casebook, lead_up }
 import ./explanations { Explanation, Explanations, Tally, is_tally_of, leaves_spoiled }
+import ./lists { has_no_repeats }
 import ./order
 
 pub spec fn differ_only_on_cleaner(kept: Explanations, spoiler: Size) -> Bool {
@@ -17,7 +18,7 @@ pub spec fn can_be_told_apart(book: Casebook) -> Bool {
 
 pub spec fn could_be_exported(tests: [Size], book: Casebook) -> Bool {
   tests.has(book.target())
-    and order.has_no_repeats(tests)
+    and has_no_repeats(tests)
     and order.keeps_suites_together(tests, book.suite_of)
 }
 

@@ -6,7 +6,7 @@ part proofs/explanations
 
 import bitset { BitSet }
 import ./bit_counts
-import ./order
+import ./lists { has_no_repeats }
 
 // What the target did in a run.
 pub type Outcome = passed | failed
@@ -174,12 +174,6 @@ pub spec fn Explanations.blaming(self, spoiler: Size) -> List<Explanation> {
   @suspects[spoiler].listed(spoiler, @suspects.size)
 }
 
-pub spec fn has_no_repeats(listed: [Explanation]) -> Bool {
-  every first in 0..listed.size {
-    every second in 0..first { listed[first] != listed[second] }
-  }
-}
-
 // Returns every explanation, over this many tests, that none of the runs contradicts.
 pub fn Explanations.fitting(test_count: Size, runs: [Evidence]) -> Explanations {
   require every run in runs {
@@ -341,7 +335,7 @@ pub spec fn Explanations.need(self, at: Int, earlier: [Size]) -> Bool {
 // spoils the target in some explanation, or cleans up after an earlier test that's needed.
 pub fn Explanations.without_needless(self, earlier: [Size]) -> List<Size> {
   claim is_part_of(result, earlier)
-  claim if order.has_no_repeats(earlier) { @need_all_of(result) }
+  claim if has_no_repeats(earlier) { @need_all_of(result) }
 
   by_spoiler = @tally_each_spoiler(earlier)
   var needed = List<Size>(), cleaners = BitSet.new()
@@ -362,7 +356,7 @@ pub fn Explanations.without_needless(self, earlier: [Size]) -> List<Size> {
     }
   }
 
-  prove if order.has_no_repeats(earlier) { @need_all_of(needed) } by {
+  prove if has_no_repeats(earlier) { @need_all_of(needed) } by {
     prove every at in 0..needed.size { @need(at, needed) } by {
       @spoiler_or_cleaner_is_needed(at, needed, earlier)
     }

@@ -15,6 +15,7 @@
 //   those.
 import ./casebook { Casebook }
 import ./dividing { can_be_told_apart, could_be_suggested, divides, runs_nothing_needless }
+import ./lists { has_no_repeats }
 import ./order { Order }
 
 // A smaller side this large ends the search. A better one may take thousands more tests.
@@ -56,7 +57,7 @@ fn smaller_side(tests: [Size], book: Casebook) -> Size {
 // These tests can run just before the target, in this order.
 spec fn can_lead_up(tests: [Size], book: Casebook) -> Bool {
   home = book.suite_of[book.target()]
-  order.has_no_repeats(tests)
+  has_no_repeats(tests)
     and order.keeps_suites_together(tests, book.suite_of)
     and not tests.has(book.target())
     and every second in 0..tests.size {

@@ -1,5 +1,6 @@
 // The order that the researcher is designing. Tests and suites are both numbered from 0.
 import bitset { BitSet }
+import ./lists { has_no_repeats }
 
 // A line of the list: a suite's heading, or a test.
 pub type Item = suite(Size) | test(Size)
@@ -18,12 +19,6 @@ pub type Order {
   claim @target < @suite_of.size and not @left_out.has(@target)
   claim lists_all_below(@suites, @members.size)
   claim lists_each_test(@members, @suite_of)
-
-pub spec fn has_no_repeats(numbers: [Size]) -> Bool {
-  every first in 0..numbers.size {
-    every second in 0..first { numbers[first] != numbers[second] }
-  }
-}
 
 spec fn lists_all_below(numbers: [Size], count: Int) -> Bool {
   has_no_repeats(numbers) and every number: Size { numbers.has(number) == (number < count) }

@@ -75,12 +75,12 @@ proof fn Explanations.spoils_if_counted(self, test: Size, tally: Tally, earlier:
 }
 
 proof fn Explanations.spoiler_or_cleaner_is_needed(self, at: Size, tests: [Size], whole: [Size]) {
-  require at < tests.size, order.has_no_repeats(whole), is_part_of(tests, whole)
+  require at < tests.size, has_no_repeats(whole), is_part_of(tests, whole)
   require @spoils(tests[at], whole) or @cleans_up_after(tests[at], tests[..at])
   claim @need(at, tests)
 
   rest = tests[..at] + tests[at + 1..]
-  prove order.has_no_repeats(tests)
+  prove has_no_repeats(tests)
   prove not rest.has(tests[at])
 
   found = tests[..at].find_where(spoiler => {
