@@ -48,7 +48,7 @@ pub fn simplest(book: Casebook) -> List<Size>? {
   if book.explanations.count() < 2 { return none }
 
   first = book.explanations.get(0) else panic("there are several")
-  if book.explanations.blame.count(blame => blame > 0) > 1 {
+  if book.explanations.suspect_count() > 1 {
     proof one_of_several_suspects_divides(book, first)
     return [first.spoiler, book.target()]
   }

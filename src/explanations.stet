@@ -219,6 +219,9 @@ pub fn Explanations.count(self) -> Size {
   @blame.sum()
 }
 
+// How many tests could be the spoiler.
+pub fn Explanations.suspect_count(self) -> Size { @blame.count(blame => blame > 0) }
+
 // Explanations are numbered by spoiler and then by cleaner, starting with no cleaner. This is the
 // number of the first one that blames `spoiler`.
 pub fn Explanations.first_blaming(self, spoiler: Size) -> Size {

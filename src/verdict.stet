@@ -59,7 +59,7 @@ pub fn of(book: Casebook) -> Verdict {
   if alone is some(at) { return :needs_no_spoiler(at) }
 
   first = book.explanations.get(0) else return :unexplained
-  suspect_count = book.explanations.blame.count(blame => blame > 0)
+  suspect_count = book.explanations.suspect_count()
   if suspect_count > 1 { return :several_suspects(suspect_count) }
   if book.explanations.count() == 1 { return :solved(first) }
 

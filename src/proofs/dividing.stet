@@ -8,7 +8,7 @@ spec fn is_cleaner_to_try(book: Casebook, spoiler: Size, cleaner: Size) -> Bool 
 }
 
 pub proof fn one_suspect_has_all_the_blame(kept: Explanations, first: Explanation) {
-  require kept.has(first), kept.blame.count(blame => blame > 0) <= 1
+  require kept.has(first), kept.suspect_count() <= 1
   claim every one: Explanation {
     if kept.has(one) { one.spoiler == first.spoiler }
   } by {
@@ -39,7 +39,7 @@ proof fn trying_a_cleaner_divides(book: Casebook, spoiler: Size, cleaner: Size) 
 
 // Run just one suspect and the target. Only the explanations that blame it fail.
 proof fn one_of_several_suspects_divides(book: Casebook, tried: Explanation) {
-  require book.explanations.has(tried), book.explanations.blame.count(blame => blame > 0) > 1
+  require book.explanations.has(tried), book.explanations.suspect_count() > 1
   claim can_be_told_apart(book) and divides([tried.spoiler, book.target()], book)
   claim runs_nothing_needless([tried.spoiler, book.target()], book)
 
@@ -83,7 +83,7 @@ pub proof fn undivided_have_one_spoiler(book: Casebook, first: Explanation) {
   }
 
   // With several suspects, some order would divide them.
-  if book.explanations.blame.count(blame => blame > 0) > 1 {
+  if book.explanations.suspect_count() > 1 {
     one_of_several_suspects_divides(book, first)
   } else {
     one_suspect_has_all_the_blame(book.explanations, first)
