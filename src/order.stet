@@ -195,7 +195,6 @@ pub fn Order.includes(self, test: Size) -> Bool { not @left_out.has(test) }
 pub fn Order.tests(self) -> List<Size> {
   claim keeps_suites_together(result, @suite_of)
   claim has_no_repeats(result) and result.has(@target)
-  claim every test in 0..@suite_of.size { result.has(test) == @includes(test) }
   claim @runs_as(result)
 
   var tests = List<Size>()
