@@ -26,6 +26,8 @@ claim never uses files except [files.read, io.make_folders, io.save_new, io.rena
 
 // A run is only made by exporting an order, and only moved by entering a result.
 claim never uses files except [files.read, case_folder.export, case_folder.set_status]
+claim never uses io.save_new except [case_folder.export]
+claim never uses io.rename_new except [case_folder.set_status]
 claim never uses case_folder.export except [App.export]
 claim never uses case_folder.set_status except [App.answer]
 
