@@ -10,8 +10,8 @@ const names_per_message = 3
 // Any shorter, and the words around a name would go too. This is short enough for 80 by 24.
 const min_message_bytes = 90
 
-// Each try wraps every sentence again, so it keeps this much of the last try's length. That takes
-// about 20 tries at most for ordinary messages, and cuts at most a tenth more than it had to.
+// Each try wraps every sentence again. Steps of a tenth need few tries, about 20 for an ordinary
+// message, and never cut much more than they have to.
 const percent_kept_per_try = 90
 
 pub data Sentence { text: Text, style: Style }

@@ -38,8 +38,7 @@ fn sections(app: App) -> List<Section> {
   Section.all.filter(section => has_explanations or section is not :division | :explanations)
 }
 
-// The rows that it keeps on a screen this tall. The sentences are cut to fit in those that are
-// left.
+// The rows that it keeps on a screen this tall. The sentences are cut to fit in the rest.
 fn Section.reserved_rows(self, screen_rows: Size) -> Int {
   match self {
     :summary | :messages => 0
@@ -63,7 +62,7 @@ fn Section.show(self, edit app: App, said: Sentences) {
   }
 }
 
-// This runs again after every key, so only a handler may act on one.
+// This runs several times for each key, so an action belongs inside a handler.
 pub fn show(edit app: App) {
   ui.with_size((columns, rows) => {
     shown = sections(app)
