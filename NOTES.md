@@ -32,7 +32,7 @@ None.
 These are the rules that SPEC.md and README.md don't give.
 
 ### Loading
-- Spaces around a test's name are ignored. Two orders are the same if they are up to the target.
+- Spaces around a test's name are ignored.
 - A recorded run needn't keep suites together. A test other than the target may run twice in one,
   and its last turn before the target is the one that counts.
 - Only a test that some run names can be a spoiler or a cleaner, so "One explanation is left" means
@@ -52,6 +52,7 @@ These are the rules that SPEC.md and README.md don't give.
   without pressing `l`, the file follows the old separator, and the list then follows the new one.
 
 ### The order
+- Two orders count as the same when they match up to the target.
 - When a run's order is copied, each suite goes where its first test ran, a test that ran twice
   keeps its first turn, and the tests that it lacks are left out.
 - The first order is a copy of the latest waiting run, or else the last failed one by name, or else

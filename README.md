@@ -87,7 +87,7 @@ isn't filed. You're told which has changed, and are asked again.
 
 A test's suite is guessed to be its name up to the last `::`. If it has none, then ` > `, `#`, `.`
 and `/` are tried in turn. Anything in brackets or parentheses is skipped, so `shop.Cart.add[1.5]` is
-in `shop.Cart`.
+in `shop.Cart`. Tests whose names have none of these make up one suite, "(no suite)".
 
 If the guess is wrong, as it is for Go's `TestCart/v1.5`, write the separator as the one line of
 `separator.txt`. Spaces count, but line endings and empty lines don't. A test's suite is then its
